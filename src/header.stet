@@ -1,0 +1,61 @@
+// The 16 bytes at the start of every block, which are four little-endian words:
+//
+//   0  the owner in the low 8 bits, and the stamp's low 24 bits above it
+//   4  the stamp's high 32 bits
+//   8  the size
+//  12  a checksum of the other three words and of the header's own offset
+
+import ./layout { Offset, alignment }
+
+pub const header_size = 16
+
+pub type Owner = u8
+
+// Each allocation or resize takes the next stamp, so a stamp both names a block and gives its age.
+// They'd last 45 years at 50 million a second, and are never reused.
+pub type Stamp = Int where 0 <= it < 1 << 56
+
+// No live block has this stamp.
+pub const free_stamp = 0
+
+// A live block's size is what was asked for. A free block's is the most that it could hold.
+pub data Header { stamp: Stamp, owner: Owner, size: u32 }
+
+pub fn Header.is_free(self) -> Bool { @stamp == free_stamp }
+
+// Returns how much of the heap a block of this size takes, including its header and padding.
+pub fn span_of(size: Size) -> Int { header_size + size.round_up(alignment) }
+
+pub inline fn Header.write(self, edit memory: [u8], at: Offset) {
+  require at + header_size <= memory.size
+
+  low = (u32.wrap(@stamp) <<% 8) | u32(@owner)
+  high = u32(@stamp >> 24)
+  memory.store_le32(at, low)
+  memory.store_le32(at + 4, high)
+  memory.store_le32(at + 8, @size)
+  memory.store_le32(at + 12, checksum(at, low, high, @size))
+}
+
+// Returns none if the checksum is wrong.
+pub inline fn Header.read(memory: [u8], at: Offset) -> Header? {
+  require at + header_size <= memory.size
+
+  low = memory.load_le32(at)
+  high = memory.load_le32(at + 4)
+  size = memory.load_le32(at + 8)
+  if memory.load_le32(at + 12) != checksum(at, low, high, size) { return none }
+  Header { stamp: (Int(high) << 24) | Int(low >> 8), owner: u8.wrap(low), size }
+}
+
+// The seed is odd and a header's offset isn't, so a header that's all zeros never passes.
+fn checksum(at: Offset, low: u32, high: u32, size: u32) -> u32 {
+  seed: u32 = 0x85eb_ca6b
+  scramble(scramble(scramble(seed ^ u32(at) ^ low) ^ high) ^ size)
+}
+
+// No two words scramble alike, so a change to any one word always changes the checksum.
+fn scramble(word: u32) -> u32 {
+  product = word *% 0x9e37_79b1
+  product ^ (product >> 15)
+}

@@ -1,0 +1,49 @@
+fn written(header: Header, at: Offset) -> List<u8> {
+  var memory = List.filled(64, u8(0))
+  header.write(edit memory, at)
+  memory
+}
+
+fn flip(edit memory: [u8], bit: Size) { memory[bit / 8] ^= u8(1) << (bit % 8) }
+
+test span_of {
+  0  => 16
+  1  => 32
+  16 => 32
+  17 => 48
+}
+
+test "a header reads back as it was written" (header: Header) {
+  expect Header.read(written(header, 16), 16) == header
+}
+
+test "the bytes are laid out as the comment says" {
+  memory = written(Header { stamp: 0x07_0605_0403_0201, owner: 0xaa, size: 0x0b0a_0908 }, 0)
+  expect memory[..12] == [0xaa, 1, 2, 3, 4, 5, 6, 7, 8, 9, 10, 11]
+}
+
+test "any one or two flipped bits are noticed" {
+  var memory = written(Header { stamp: 12_345, owner: 7, size: 100 }, 0)
+  for first in 0..128 {
+    flip(edit memory, first)
+    expect Header.read(memory, 0) is none
+    for second in 0..first {
+      flip(edit memory, second)
+      expect Header.read(memory, 0) is none
+      flip(edit memory, second)
+    }
+
+    flip(edit memory, first)
+  }
+}
+
+test "a header that's filled with one byte is noticed" {
+  at = each(0, 16, 48)
+  for fill in 0..256 { expect Header.read(List.filled(64, u8(fill)), at) is none }
+}
+
+test "a header that's copied to another place is noticed" (header: Header) {
+  var memory = written(header, 0)
+  memory.copy_items(0, 32, header_size)
+  expect Header.read(memory, 32) is none
+}
