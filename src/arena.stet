@@ -1,0 +1,93 @@
+// The allocator: a run of bytes, the headers in it, and the layout that says where they are.
+//
+// It knows nothing about censuses. Each change is planned by a method that only reads, and then
+// made by another, so that the heap can warn its censuses in between.
+
+import ./header { Header, Owner, Stamp, free_stamp, header_size, span_of }
+import ./layout { Extent, Layout, Offset }
+
+// Names a live block until it's freed or resized, and nothing after that. Use it only with the heap
+// that it came from.
+pub type Block { start: Offset, stamp: Stamp }
+
+// Returns where the block's bytes are in the heap's memory. Its header is the 16 bytes before.
+pub fn Block.offset(self) -> Int { @start + header_size }
+
+// No free block has room for this many bytes.
+pub data OutOfMemory { size: Size }
+
+OutOfMemory is Shown {
+  fn text(self) -> Text { "the heap has no room for {@size} bytes" }
+}
+
+pub type BadBlock = stale | broken_header
+
+BadBlock is Shown {
+  fn text(self) -> Text {
+    match self {
+      :stale => "the block has been freed or resized"
+      :broken_header => "the block's header is broken"
+    }
+  }
+}
+
+// A live block whose header has been checked.
+pub data Located { extent: Extent, header: Header }
+
+pub type Arena {
+  pub memory: List<u8>,
+  pub readonly layout: Layout,
+  pub readonly next_stamp: Stamp = free_stamp + 1,
+}
+
+pub fn Arena.new(capacity: Offset) -> Arena {
+  var arena = Arena { memory: List.filled(capacity, u8(0)), layout: Layout.new(capacity) }
+  arena.write_free_header(Extent { start: 0, end: capacity })
+  arena
+}
+
+// Returns none if the block's header is broken: its checksum is wrong, or the layout disagrees.
+pub inline fn Arena.header_of(self, block: Extent) -> Header? {
+  header = try Header.read(@memory, block.start)
+  if span_of(header.size) != block.size() { return none }
+  if header.is_free() != @layout.is_free(block.start) { return none }
+  header
+}
+
+pub inline fn Arena.locate(self, block: Block) -> Located fails BadBlock {
+  if not @layout.has_block_at(block.start) or @layout.is_free(block.start) { fail :stale }
+  extent = @layout.block_at(block.start)
+  header = @header_of(extent) else fail :broken_header
+  if header.stamp != block.stamp { fail :stale }
+  Located { extent, header }
+}
+
+// Returns the free block that an allocation of this size would go in.
+pub inline fn Arena.find_gap(self, size: Size) -> Extent fails OutOfMemory {
+  @layout.first_fit(span_of(size)) else fail OutOfMemory { size }
+}
+
+// Puts a new block at the start of a free one.
+pub inline fn Arena.place(edit self, gap: Extent, size: Size, owner: Owner) -> Block {
+  span = span_of(size)
+  @layout.occupy(gap, span)
+  if span < gap.size() {
+    @write_free_header(Extent { start: gap.start + span, end: gap.end })
+  }
+
+  stamp = @next_stamp
+  @next_stamp += 1
+  Header { stamp, owner, size: u32(size) }.write(edit @memory, gap.start)
+  Block { start: gap.start, stamp }
+}
+
+// Frees a block, and joins it with the free neighbors in `merged`. Its bytes are left as they were.
+pub inline fn Arena.release(edit self, block: Located, merged: Extent) {
+  @layout.vacate(block.extent, merged)
+  @write_free_header(merged)
+}
+
+inline fn Arena.write_free_header(edit self, gap: Extent) {
+  header = Header { stamp: free_stamp, owner: 0, size: u32(gap.size() - header_size) }
+  header.write(edit @memory, gap.start)
+}
