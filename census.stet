@@ -35,6 +35,15 @@ pub fn Heap.free(edit self, block: Block) fails BadBlock {
   @arena.release(found, merged)
 }
 
+// Changes a block's size, and keeps its owner and as many of its bytes as fit. It moves only if it
+// can't grow where it is. Use the result from now on, since `block` is stale even if it didn't
+// move.
+pub fn Heap.resize(edit self, block: Block, size: Size) -> Block fails BadBlock | OutOfMemory {
+  found = @arena.locate(block)
+  plan = @arena.plan_resize(found, size)
+  @arena.resize(found, plan, size)
+}
+
 // Returns a block's bytes, to read or to change in place.
 pub fn Heap.bytes(self, block: Block) -> edit [u8] fails BadBlock {
   size = @arena.locate(block).header.size

@@ -34,6 +34,10 @@ BadBlock is Shown {
 // A live block whose header has been checked.
 pub data Located { extent: Extent, header: Header }
 
+// A resize frees the block, which makes `vacated` one free block, and then puts it at the start of
+// `gap`. Those two are either the same or apart.
+pub data ResizePlan { vacated: Extent, gap: Extent }
+
 pub type Arena {
   pub memory: List<u8>,
   pub readonly layout: Layout,
@@ -85,6 +89,35 @@ pub inline fn Arena.place(edit self, gap: Extent, size: Size, owner: Owner) -> B
 pub inline fn Arena.release(edit self, block: Located, merged: Extent) {
   @layout.vacate(block.extent, merged)
   @write_free_header(merged)
+}
+
+// A block stays where it is if it can. Otherwise it goes in the lowest gap, counting the one that
+// it leaves behind.
+pub inline fn Arena.plan_resize(self, block: Located, size: Size) -> ResizePlan fails OutOfMemory {
+  span = span_of(size)
+  merged = @layout.with_free_neighbors(block.extent)
+  in_place = Extent { start: block.extent.start, end: merged.end }
+  if span <= in_place.size() { return ResizePlan { vacated: in_place, gap: in_place } }
+  if span > merged.size() { return ResizePlan { vacated: merged, gap: @find_gap(size) } }
+
+  if @layout.first_fit(span) is some(gap) and gap.start < merged.start {
+    ResizePlan { vacated: merged, gap }
+  } else {
+    ResizePlan { vacated: merged, gap: merged }
+  }
+}
+
+pub inline fn Arena.resize(edit self, block: Located, plan: ResizePlan, size: Size) -> Block {
+  @release(block, plan.vacated)
+
+  // The bytes have to move before `place` writes a free header, which may land among the old ones.
+  // A block only moves to grow, so all of them fit.
+  if plan.gap.start != block.extent.start {
+    from = block.extent.start + header_size
+    @memory.copy_items(from, plan.gap.start + header_size, block.header.size)
+  }
+
+  @place(plan.gap, size, block.header.owner)
 }
 
 inline fn Arena.write_free_header(edit self, gap: Extent) {
