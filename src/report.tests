@@ -1,0 +1,31 @@
+test size_class {
+  0           => 0
+  1           => 1
+  2           => 2
+  3           => 2
+  4           => 3
+  1023        => 10
+  1024        => 11
+  0xffff_ffff => 32
+}
+
+test "blocks add up by owner, by size and by both" {
+  var report = Report.new(Total { blocks: 5, bytes: 1000 })
+  report.count(0, 0)
+  report.count(0, 100)
+  report.count(255, 64)
+  report.count(255, 127)
+
+  expect report.by_owner(0) == Total { blocks: 2, bytes: 100 }
+  expect report.by_owner(1) == Total {}
+  expect report.by_size(7) == Total { blocks: 3, bytes: 291 }
+  expect report.by_owner_and_size(255, 7) == Total { blocks: 2, bytes: 191 }
+  expect report.unreadable() == Total { blocks: 1, bytes: 709 }
+}
+
+test "the largest class of one owner isn't mixed with the smallest of the next" {
+  var report = Report.new(Total { blocks: 1, bytes: 0xffff_ffff })
+  report.count(3, 0xffff_ffff)
+  expect report.by_owner(3) == report.live and report.by_size(32) == report.live
+  expect report.by_owner(4) == Total {}
+}
