@@ -5,18 +5,42 @@ pub module
 
 import ./src/arena { Arena }
 import ./src/header
-import ./src/layout { alignment }
+import ./src/layout { Extent, alignment }
+import ./src/report
+import ./src/walk { Walk }
+
+pub type Offset = layout.Offset
 
 pub type Block = arena.Block
 pub type Owner = header.Owner
 pub type OutOfMemory = arena.OutOfMemory
 pub type BadBlock = arena.BadBlock
+pub type Report = report.Report
+pub type Total = report.Total
+pub type BrokenHeader = report.BrokenHeader
+pub type SizeClass = report.SizeClass
+
+pub const size_class_count = report.size_class_count
+
+// Returns the class that a report puts a block of this size in.
+pub fn size_class(size: u32) -> SizeClass { report.size_class(size) }
 
 // A heap needs room for one header, and its offsets have 32 bits.
 pub type Capacity = Int where 16 <= it < 1 << 32
 
+// Names a census until it finishes or is canceled. Use it only with the heap that it came from.
+pub type Cursor { number: Int }
+
+pub data CensusEnded {}
+
+CensusEnded is Shown {
+  fn text(self) -> Text { "the census has already finished or been canceled" }
+}
+
+type Census { cursor: Cursor, walk: Walk }
+
 // It's unique so that it can't be copied by accident, which would be a long pause.
-pub unique type Heap { arena: Arena }
+pub unique type Heap { arena: Arena, censuses: List<Census> = [], censuses_started: Int = 0 }
 
 // Returns an empty heap of `capacity` bytes, rounded down to a multiple of 16.
 pub fn Heap.new(capacity: Capacity) -> Heap {
@@ -26,12 +50,14 @@ pub fn Heap.new(capacity: Capacity) -> Heap {
 // Puts a block in the lowest gap that has room for it. Its bytes aren't cleared.
 pub fn Heap.allocate(edit self, size: Size, owner: Owner) -> Block fails OutOfMemory {
   gap = @arena.find_gap(size)
+  @settle(gap)
   @arena.place(gap, size, owner)
 }
 
 pub fn Heap.free(edit self, block: Block) fails BadBlock {
   found = @arena.locate(block)
   merged = @arena.layout.with_free_neighbors(found.extent)
+  @settle(merged)
   @arena.release(found, merged)
 }
 
@@ -41,6 +67,8 @@ pub fn Heap.free(edit self, block: Block) fails BadBlock {
 pub fn Heap.resize(edit self, block: Block, size: Size) -> Block fails BadBlock | OutOfMemory {
   found = @arena.locate(block)
   plan = @arena.plan_resize(found, size)
+  @settle(plan.vacated)
+  if plan.gap != plan.vacated { @settle(plan.gap) }
   @arena.resize(found, plan, size)
 }
 
@@ -53,3 +81,39 @@ pub fn Heap.bytes(self, block: Block) -> edit [u8] fails BadBlock {
 // Returns all of the heap's bytes, for a driver that works by offsets. A write that strays outside
 // its block can break a header.
 pub fn Heap.memory(self) -> edit [u8] { @arena.memory[..] }
+
+// Starts a census of the blocks that are live now. Any number can run at once, but each one adds a
+// little to every allocation, resize and free until it has finished or been canceled.
+pub fn Heap.start_census(edit self) -> Cursor {
+  cursor = Cursor { number: @censuses_started }
+  @censuses_started += 1
+  @censuses.push(Census { cursor, walk: Walk.start(@arena) })
+  cursor
+}
+
+// Reads at most `budget` headers. If that finishes the census, it returns the report.
+pub fn Heap.advance(edit self, cursor: Cursor, budget: Size) -> Report? fails CensusEnded {
+  index = @index_of(cursor)
+  @censuses[index].walk.advance(@arena, budget)
+  if not @censuses[index].walk.is_done() { return none }
+  finished = @censuses.swap_remove(index)
+  finished.walk.into_report()
+}
+
+pub fn Heap.cancel_census(edit self, cursor: Cursor) fails CensusEnded {
+  _ = @censuses.swap_remove(@index_of(cursor))
+}
+
+// Returns where a census has got to: the offset of a header, or the end of the heap.
+pub fn Heap.position(self, cursor: Cursor) -> Int fails CensusEnded {
+  @censuses[@index_of(cursor)].walk.position
+}
+
+fn Heap.index_of(self, cursor: Cursor) -> Size fails CensusEnded {
+  @censuses.find_where(census => census.cursor == cursor) else fail CensusEnded {}
+}
+
+// This has to be called before any header in `run` is rewritten.
+inline fn Heap.settle(edit self, run: Extent) {
+  for edit census in @censuses { census.walk.settle(@arena, run) }
+}

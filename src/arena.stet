@@ -5,6 +5,7 @@
 
 import ./header { Header, Owner, Stamp, free_stamp, header_size, span_of }
 import ./layout { Extent, Layout, Offset }
+import ./report { Total }
 
 // Names a live block until it's freed or resized, and nothing after that. Use it only with the heap
 // that it came from.
@@ -42,6 +43,7 @@ pub type Arena {
   pub memory: List<u8>,
   pub readonly layout: Layout,
   pub readonly next_stamp: Stamp = free_stamp + 1,
+  pub readonly live: Total = Total {},
 }
 
 pub fn Arena.new(capacity: Offset) -> Arena {
@@ -81,6 +83,7 @@ pub inline fn Arena.place(edit self, gap: Extent, size: Size, owner: Owner) -> B
 
   stamp = @next_stamp
   @next_stamp += 1
+  @live = @live.plus(Total { blocks: 1, bytes: size })
   Header { stamp, owner, size: u32(size) }.write(edit @memory, gap.start)
   Block { start: gap.start, stamp }
 }
@@ -89,6 +92,7 @@ pub inline fn Arena.place(edit self, gap: Extent, size: Size, owner: Owner) -> B
 pub inline fn Arena.release(edit self, block: Located, merged: Extent) {
   @layout.vacate(block.extent, merged)
   @write_free_header(merged)
+  @live = @live.minus(Total { blocks: 1, bytes: block.header.size })
 }
 
 // A block stays where it is if it can. Otherwise it goes in the lowest gap, counting the one that

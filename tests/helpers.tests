@@ -1,0 +1,14 @@
+import census { Block, Cursor, Heap, Report }
+
+// Allocates blocks of 10, 11, 12... bytes for owners 0, 1, 2... Their headers are 32 bytes apart.
+pub fn allocate_row(edit heap: Heap, count: Size) -> List<Block> {
+  require count <= 7
+
+  List.filled_by(count, index => heap.allocate(10 + index, u8(index)))
+}
+
+pub fn finish(edit heap: Heap, cursor: Cursor) -> Report {
+  heap.advance(cursor, 1 << 56) else panic("no heap has that many headers")
+}
+
+pub fn take_census(edit heap: Heap) -> Report { finish(edit heap, heap.start_census()) }
