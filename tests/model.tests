@@ -1,11 +1,11 @@
 // Makes the same calls on the real heap and the plain one, and compares them after each.
 
-import census { Block, Cursor, Heap, Report, Total }
+import census { Block, BrokenHeader, Cursor, Heap, Report, Total }
 import random
 import ./helpers { finish }
 import ./plain { PlainBlock, PlainHeap, plain_size_class }
 
-// The first number in a step picks one of the live blocks or the running censuses.
+// The first number in a step picks one of the live blocks, running censuses or headers.
 type Step =
   | allocate(u16, u8)
   | free(u8)
@@ -13,15 +13,25 @@ type Step =
   | start_census
   | advance(u8, u8)
   | cancel(u8)
+  | flip_bit(u8, u8)
 
 data Held { block: Block, plain: PlainBlock, contents: List<u8> }
-data Running { cursor: Cursor, snapshot: List<PlainBlock> }
+data Damage { header: BrokenHeader, bytes: List<u8> }
+
+data Running {
+  cursor: Cursor,
+  live: Total,
+  last_header: Int,
+  readable: List<Held>,  // What was live at the start, less any that broke before it was counted.
+  broken_ahead: List<BrokenHeader>,
+}
 
 type Pair {
   heap: Heap,
   plain: PlainHeap,
   held: List<Held> = [],
   running: List<Running> = [],
+  damage: List<Damage> = [],
   rng: random.Rng = random.new(0),
 }
 
@@ -34,15 +44,21 @@ fn Pair.take_step(edit self, step: Step) {
     :allocate(size, owner) => @allocate(size, owner)
     :free(pick) => if @held.size > 0 { @free(Int(pick) % @held.size) }
     :resize(pick, size) => if @held.size > 0 { @resize(Int(pick) % @held.size, size) }
-    :start_census =>
-      @running.push(Running { cursor: @heap.start_census(), snapshot: @plain.blocks })
+    :start_census => @start_census()
     :advance(pick, budget) => if @running.size > 0 { @advance(Int(pick) % @running.size, budget) }
     :cancel(pick) => if @running.size > 0 {
       @heap.cancel_census(@running.remove(Int(pick) % @running.size).cursor)
     }
+    :flip_bit(pick, bit) => @flip_bit(pick, Int(bit) % 128)
   }
 
+  // Damage lasts until its header is merged away or overwritten.
   boundaries = @plain.boundaries()
+  @damage.retain(damage => {
+    boundaries.has(damage.header.at)
+      and @heap.memory()[damage.header.at..].starts_with(damage.bytes)
+  })
+
   for running in @running { expect boundaries.has(@heap.position(running.cursor)) }
   for held in @held { expect @heap.bytes(held.block) == held.contents }
 }
@@ -83,20 +99,52 @@ fn Pair.resize(edit self, index: Size, size: Size) {
   @hold(block, plain)
 }
 
+fn Pair.start_census(edit self) {
+  boundaries = @plain.boundaries()
+  @running.push(Running {
+    cursor: @heap.start_census(),
+    live: total_of(@plain.blocks),
+    last_header: boundaries[boundaries.size - 2],
+    readable: @held,
+    broken_ahead: @damage.map(damage => damage.header),
+  })
+}
+
 fn Pair.advance(edit self, index: Size, budget: Size) {
   cursor = @running[index].cursor
   from = @heap.position(cursor)
   ahead = @plain.boundaries().filter(at => at >= from)
   if @heap.advance(cursor, budget) is some(report) {
-    @expect_report(report, @running.remove(index))
+    expect_report(report, @running.remove(index))
   } else {
     expect @heap.position(cursor) == ahead[budget]
   }
 }
 
+// A live block that's damaged stays in the plain heap, but no later step picks it.
+fn Pair.flip_bit(edit self, pick: u8, bit: Size) {
+  boundaries = @plain.boundaries()
+  index = Int(pick) % (boundaries.size - 1)
+  at = boundaries[index]
+  if @damage.any(damage => damage.header.at == at) { return }
+
+  @heap.memory()[at + bit / 8] ^= u8(1) << (bit % 8)
+  victim = @held.find_where(held => held.plain.start == at).map(found => @held.remove(found).block)
+  if victim is some(block) { expect @heap.free(block) fails :broken_header }
+
+  header = BrokenHeader { at, span: boundaries[index + 1] - at, is_free: victim is none }
+  @damage.push(Damage { header, bytes: @heap.memory()[at..at + 16] })
+  for edit running in @running {
+    if at >= @heap.position(running.cursor) {
+      running.broken_ahead.push(header)
+      running.readable.retain(held => held.block != victim)
+    }
+  }
+}
+
 fn Pair.finish_all(edit self) {
   while @running.pop() is some(running) {
-    @expect_report(finish(edit @heap, running.cursor), running)
+    expect_report(finish(edit @heap, running.cursor), running)
   }
 }
 
@@ -104,12 +152,26 @@ fn total_of(blocks: [PlainBlock]) -> Total {
   Total { blocks: blocks.size, bytes: blocks.sum(block => block.size) }
 }
 
-fn Pair.expect_report(self, report: Report, running: Running) {
-  expect report.live == total_of(running.snapshot)
-  expect report.broken_headers.is_empty() and report.unreadable() == Total {}
-  cells = running.snapshot.group_by(block => (block.owner, plain_size_class(block.size)))
-  for (owner, class), blocks in cells {
+fn expect_report(report: Report, running: Running) {
+  readable = running.readable.map(held => held.plain)
+  expect report.live == running.live
+  expect report.unreadable().blocks == running.live.blocks - readable.size
+  expect report.unreadable().bytes == running.live.bytes - total_of(readable).bytes
+  for (owner, class), blocks in readable.group_by(
+    block => (block.owner, plain_size_class(block.size))
+  ) {
     expect report.by_owner_and_size(owner, class) == total_of(blocks)
+  }
+
+  // The cursor stops at the last header of the start, so it needn't meet one that's higher.
+  for header in report.broken_headers + running.broken_ahead {
+    reported = report.broken_headers.count(other => other == header)
+    broken = running.broken_ahead.count(other => other == header)
+    if header.at <= running.last_header {
+      expect reported == broken
+    } else {
+      expect reported <= broken
+    }
   }
 }
 
@@ -135,6 +197,19 @@ test "any steps agree with the plain heap" (steps: List<Step>) {
 test "a long, busy run agrees with the plain heap" (seed: u32) {
   var pair = Pair.new(each(512, 4096, 40_000)), rng = random.new(seed)
   for _ in 0..400 { pair.take_step(random_step(edit rng)) }
+  pair.finish_all()
+}
+
+test "a run in which headers keep breaking agrees with the plain heap" (seed: u32) {
+  var pair = Pair.new(each(512, 4096)), rng = random.new(seed)
+  for _ in 0..300 {
+    if rng.chance(0.05) {
+      pair.take_step(:flip_bit(u8(rng.below(256)), u8(rng.below(128))))
+    }
+
+    pair.take_step(random_step(edit rng))
+  }
+
   pair.finish_all()
 }
 
