@@ -1,0 +1,26 @@
+import system { FakeLog, FakeStdout }
+
+test "each census shows the heap as it was at the start, and the second finds the overrun" {
+  var stdout = FakeStdout.new()
+  code = with Console = edit stdout, Log = FakeLog.new() { main() }
+  expect code == 0
+  expect stdout.out.utf8_lossy() == """
+    At startup: 796 bytes in 7 blocks
+      radio: 240 bytes in 4 blocks
+      sensors: 56 bytes in 2 blocks
+      log: 500 bytes in 1 block
+      sizes under 32: 1
+      sizes under 64: 5
+      sizes under 512: 1
+    After the overrun: 1756 bytes in 7 blocks
+      radio: 800 bytes in 4 blocks
+      sensors: 32 bytes in 1 block
+      log: 900 bytes in 1 block
+      sizes under 64: 1
+      sizes under 256: 4
+      sizes under 1024: 1
+      broken header at 48
+      unreadable: 24 bytes
+
+    """
+}
