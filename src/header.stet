@@ -5,6 +5,8 @@
 //   8  the size
 //  12  a checksum of the other three words and of the header's own offset
 
+part header_proofs
+
 import ./layout { Offset, alignment }
 
 pub const header_size = 16
@@ -14,6 +16,9 @@ pub type Owner = u8
 // Each allocation or resize takes the next stamp, so a stamp both names a block and gives its age.
 // They'd last 45 years at 50 million a second, and are never reused.
 pub type Stamp = Int where 0 <= it < 1 << 56
+
+// It's odd and a header's offset isn't, so a header that's all zeros never passes its checksum.
+const seed: u32 = 0x85eb_ca6b
 
 // No live block has this stamp.
 pub const free_stamp = 0
@@ -48,14 +53,11 @@ pub inline fn Header.read(memory: [u8], at: Offset) -> Header? {
   Header { stamp: (Int(high) << 24) | Int(low >> 8), owner: u8.wrap(low), size }
 }
 
-// The seed is odd and a header's offset isn't, so a header that's all zeros never passes.
 fn checksum(at: Offset, low: u32, high: u32, size: u32) -> u32 {
-  seed: u32 = 0x85eb_ca6b
   scramble(scramble(scramble(seed ^ u32(at) ^ low) ^ high) ^ size)
 }
 
 // No two words scramble alike, so a change to any one word always changes the checksum.
-fn scramble(word: u32) -> u32 {
-  product = word *% 0x9e37_79b1
-  product ^ (product >> 15)
-}
+fn scramble(word: u32) -> u32 { fold(word *% 0x9e37_79b1) }
+
+fn fold(word: u32) -> u32 { word ^ (word >> 16) }
