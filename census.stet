@@ -49,12 +49,16 @@ pub fn Heap.new(capacity: Capacity) -> Heap {
 
 // Puts a block in the lowest gap that has room for it. Its bytes aren't cleared.
 pub fn Heap.allocate(edit self, size: Size, owner: Owner) -> Block fails OutOfMemory {
+  claim if fails { identical(self, old self) }
+
   gap = @arena.find_gap(size)
   @settle(gap)
   @arena.place(gap, size, owner)
 }
 
 pub fn Heap.free(edit self, block: Block) fails BadBlock {
+  claim if fails { identical(self, old self) }
+
   found = @arena.locate(block)
   merged = @arena.layout.with_free_neighbors(found.extent)
   @settle(merged)
@@ -65,6 +69,8 @@ pub fn Heap.free(edit self, block: Block) fails BadBlock {
 // can't grow where it is. Use the result from now on, since `block` is stale even if it didn't
 // move.
 pub fn Heap.resize(edit self, block: Block, size: Size) -> Block fails BadBlock | OutOfMemory {
+  claim if fails { identical(self, old self) }
+
   found = @arena.locate(block)
   plan = @arena.plan_resize(found, size)
   @settle(plan.vacated)
@@ -85,6 +91,8 @@ pub fn Heap.memory(self) -> edit [u8] { @arena.memory[..] }
 // Starts a census of the blocks that are live now. Any number can run at once, but each one adds a
 // little to every allocation, resize and free until it has finished or been canceled.
 pub fn Heap.start_census(edit self) -> Cursor {
+  claim @has_same_blocks(old self)
+
   cursor = Cursor { number: @censuses_started }
   @censuses_started += 1
   @censuses.push(Census { cursor, walk: Walk.start(@arena) })
@@ -93,6 +101,8 @@ pub fn Heap.start_census(edit self) -> Cursor {
 
 // Reads at most `budget` headers. If that finishes the census, it returns the report.
 pub fn Heap.advance(edit self, cursor: Cursor, budget: Size) -> Report? fails CensusEnded {
+  claim @has_same_blocks(old self)
+
   index = @index_of(cursor)
   @censuses[index].walk.advance(@arena, budget)
   if not @censuses[index].walk.is_done() { return none }
@@ -101,6 +111,8 @@ pub fn Heap.advance(edit self, cursor: Cursor, budget: Size) -> Report? fails Ce
 }
 
 pub fn Heap.cancel_census(edit self, cursor: Cursor) fails CensusEnded {
+  claim @has_same_blocks(old self)
+
   _ = @censuses.swap_remove(@index_of(cursor))
 }
 
@@ -117,3 +129,6 @@ fn Heap.index_of(self, cursor: Cursor) -> Size fails CensusEnded {
 inline fn Heap.settle(edit self, run: Extent) {
   for edit census in @censuses { census.walk.settle(@arena, run) }
 }
+
+// Whether two heaps are the same down to the last byte, apart from their censuses.
+pub spec fn Heap.has_same_blocks(self, other: Heap) -> Bool { identical(@arena, other.arena) }

@@ -97,7 +97,7 @@ pub inline fn Arena.release(edit self, block: Located, merged: Extent) {
 
 // A block stays where it is if it can. Otherwise it goes in the lowest gap, counting the one that
 // it leaves behind.
-pub inline fn Arena.plan_resize(self, block: Located, size: Size) -> ResizePlan fails OutOfMemory {
+pub fn Arena.plan_resize(self, block: Located, size: Size) -> ResizePlan fails OutOfMemory {
   span = span_of(size)
   merged = @layout.with_free_neighbors(block.extent)
   in_place = Extent { start: block.extent.start, end: merged.end }
@@ -111,7 +111,7 @@ pub inline fn Arena.plan_resize(self, block: Located, size: Size) -> ResizePlan 
   }
 }
 
-pub inline fn Arena.resize(edit self, block: Located, plan: ResizePlan, size: Size) -> Block {
+pub fn Arena.resize(edit self, block: Located, plan: ResizePlan, size: Size) -> Block {
   @release(block, plan.vacated)
 
   // The bytes have to move before `place` writes a free header, which may land among the old ones.
