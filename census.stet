@@ -41,6 +41,8 @@ type Census { cursor: Cursor, walk: Walk }
 
 // It's unique so that it can't be copied by accident, which would be a long pause.
 pub unique type Heap { arena: Arena, censuses: List<Census> = [], censuses_started: Int = 0 }
+  // No cursor is ever left pointing inside a block.
+  claim every census in @censuses { census.walk.is_on_boundary(@arena) }
 
 // Returns an empty heap of `capacity` bytes, rounded down to a multiple of 16.
 pub fn Heap.new(capacity: Capacity) -> Heap {
@@ -73,8 +75,8 @@ pub fn Heap.resize(edit self, block: Block, size: Size) -> Block fails BadBlock 
 
   found = @arena.locate(block)
   plan = @arena.plan_resize(found, size)
-  @settle(plan.vacated)
   if plan.gap != plan.vacated { @settle(plan.gap) }
+  @settle(plan.vacated)
   @arena.resize(found, plan, size)
 }
 
@@ -127,6 +129,9 @@ fn Heap.index_of(self, cursor: Cursor) -> Size fails CensusEnded {
 
 // This has to be called before any header in `run` is rewritten.
 inline fn Heap.settle(edit self, run: Extent) {
+  claim identical(@arena, old @arena) and @censuses.size == old @censuses.size
+  claim every census in @censuses { not run.surrounds(census.walk.position) }
+
   for edit census in @censuses { census.walk.settle(@arena, run) }
 }
 

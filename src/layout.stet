@@ -14,9 +14,11 @@ const page_size = 64 * alignment
 pub type Offset = Int where 0 <= it < 1 << 32
 
 // The bytes from `start` up to `end`.
-pub data Extent { start: Offset, end: Offset }
+pub data Extent { start: Offset, end: Offset } where start < end
 
 pub fn Extent.size(self) -> Int { @end - @start }
+
+pub spec fn Extent.surrounds(self, at: Offset) -> Bool { @start < at < @end }
 
 type Page {
   starts: u64 = 0,
@@ -50,8 +52,26 @@ pub fn Layout.new(capacity: Offset) -> Layout {
   layout
 }
 
-pub fn Layout.has_block_at(self, at: Offset) -> Bool {
-  at < @capacity and at % alignment == 0 and (@pages[page_of(at)].starts & bit_of(at)) != 0
+// Whether a block starts here, or the heap ends.
+pub fn Layout.is_boundary(self, at: Offset) -> Bool {
+  at % alignment == 0
+    and page_of(at) < @pages.size
+    and (@pages[page_of(at)].starts & bit_of(at)) != 0
+}
+
+pub fn Layout.has_block_at(self, at: Offset) -> Bool { at < @capacity and @is_boundary(at) }
+
+// Whether every boundary of an earlier layout is still there, apart from those inside `merged`.
+pub spec fn Layout.keeps_boundaries_outside(self, earlier: Layout, merged: Extent) -> Bool {
+  every at: Offset {
+    if earlier.is_boundary(at) and not merged.surrounds(at) { @is_boundary(at) }
+  }
+}
+
+pub spec fn Layout.keeps_boundaries(self, earlier: Layout) -> Bool {
+  every at: Offset {
+    if earlier.is_boundary(at) { @is_boundary(at) }
+  }
 }
 
 pub fn Layout.is_free(self, start: Offset) -> Bool {
@@ -103,6 +123,7 @@ pub inline fn Layout.first_fit(self, size: Int) -> Extent? {
 // Makes the first `size` bytes of a free block live, and splits off the rest.
 pub inline fn Layout.occupy(edit self, gap: Extent, size: Int) {
   require 0 < size <= gap.size()
+  claim @keeps_boundaries(old self)
 
   @pages[page_of(gap.start)].free_starts &= ~bit_of(gap.start)
   split = gap.start + size
@@ -116,6 +137,9 @@ pub inline fn Layout.occupy(edit self, gap: Extent, size: Int) {
 
 // Frees a live block. `merged` is that block and the free neighbors that it's to be joined with.
 pub inline fn Layout.vacate(edit self, block: Extent, merged: Extent) {
+  require merged.start <= block.start, block.end <= merged.end
+  claim @keeps_boundaries_outside(old self, merged)
+
   if merged.start < block.start { @unmark(block.start) }
   @mark_free(merged)
   if block.end < merged.end {
@@ -125,6 +149,8 @@ pub inline fn Layout.vacate(edit self, block: Extent, merged: Extent) {
 }
 
 inline fn Layout.mark_free(edit self, block: Extent) {
+  claim @keeps_boundaries(old self)
+
   edit page = @pages[page_of(block.start)]
   page.starts |= bit_of(block.start)
   page.free_starts |= bit_of(block.start)
@@ -133,6 +159,11 @@ inline fn Layout.mark_free(edit self, block: Extent) {
 }
 
 inline fn Layout.unmark(edit self, start: Offset) {
+  require start % alignment == 0
+  claim every at: Offset {
+    if (old self).is_boundary(at) and at != start { @is_boundary(at) }
+  }
+
   edit page = @pages[page_of(start)]
   page.starts &= ~bit_of(start)
   page.free_starts &= ~bit_of(start)
