@@ -160,6 +160,7 @@ fn expect_report(report: Report, running: Running) {
   for (owner, class), blocks in readable.group_by(
     block => (block.owner, plain_size_class(block.size))
   ) {
+    expect census.size_class(u32(blocks[0].size)) == class
     expect report.by_owner_and_size(owner, class) == total_of(blocks)
   }
 

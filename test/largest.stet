@@ -1,0 +1,71 @@
+// Runs the largest heap there can be, where offsets and sizes need all of their 32 bits. Most of
+// its bytes are never touched, so it needs far less than 4 GiB.
+
+import census { Block, Cursor, Heap, Report, Total }
+import random
+
+const capacity = (1 << 32) - 16
+
+fn check(is_true: Bool, what: Str) {
+  if not is_true { panic("expected that {what}") }
+}
+
+fn finish(edit heap: Heap, cursor: Cursor) -> Report {
+  heap.advance(cursor, capacity) else panic("no heap has that many headers")
+}
+
+fn check_extremes(edit heap: Heap) {
+  whole = heap.allocate(capacity - 16, 255)
+  cursor = heap.start_census()
+  shrunk = heap.resize(whole, capacity - 32)
+  top = heap.allocate(0, 0)
+  check(top.offset() == capacity, "an empty block fits at the very top")
+  total = finish(edit heap, cursor).by_owner_and_size(255, 32)
+  check(total == Total { blocks: 1, bytes: capacity - 16 }, "the largest block is counted")
+  heap.free(shrunk)
+  heap.free(top)
+}
+
+data Held { block: Block, size: Size, owner: u8 }
+
+fn allocate_random(edit heap: Heap, edit rng: random.Rng) -> Held {
+  (size, owner) = (rng.below(100), u8(rng.below(256)))
+  Held { block: heap.allocate(size, owner), size, owner }
+}
+
+// A million blocks above the 4 GB mark keep changing while a census reads four headers at a time.
+fn check_turnover(edit heap: Heap) {
+  ballast = heap.allocate(4_000_000_000, 0)
+  var rng = random.new(1)
+  var blocks = List.filled_by(1_000_000, _ => allocate_random(edit heap, edit rng))
+  var expected = List.filled(256, Total {})
+  expected[0] = Total { blocks: 1, bytes: heap.bytes(ballast).size }
+  for held in blocks {
+    expected[held.owner] = expected[held.owner].plus(Total { blocks: 1, bytes: held.size })
+  }
+
+  cursor = heap.start_census()
+  loop {
+    edit held = blocks[rng.below(blocks.size)]
+    if rng.chance(0.5) {
+      held.block = heap.resize(held.block, rng.below(200))
+    } else {
+      heap.free(held.block)
+      held = allocate_random(edit heap, edit rng)
+    }
+
+    report = heap.advance(cursor, 4) else continue
+    for owner, total in expected {
+      check(report.by_owner(u8(owner)) == total, "owner {owner} adds up")
+    }
+
+    check(report.broken_headers.is_empty(), "no header is broken")
+    return
+  }
+}
+
+fn main() {
+  var heap = Heap.new(capacity + 15)
+  check_extremes(edit heap)
+  check_turnover(edit heap)
+}
