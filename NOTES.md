@@ -14,3 +14,20 @@
 4. A census never reads more headers in one call than its budget allows, and it always finishes.
 5. No two live blocks share a byte, and the heap never changes what I stored in mine.
 6. A broken header is reported and never believed, and doesn't stop the rest of the heap or the census.
+
+## Other rules
+- A block takes its size rounded up to 16, plus its header, and its offset is a multiple of 16. A
+  size of 0 is allowed. A report's bytes are the sizes that were asked for.
+- A new block's bytes, and those that a resize adds, aren't cleared.
+- A resize makes the old `Block` stale, even if it didn't move.
+- A `Block` or a `Cursor` is only for the heap that it came from. Another heap may mistake it for its own.
+- A live block with a broken header can't be freed, resized or read by its `Block`. It keeps its
+  place, and every later census reports it.
+- A free block with a broken header can still be used, which writes a new header. Only the running
+  censuses that hadn't passed it report it, so if there are none, nobody does.
+- A census stops at what was the highest header when it started. It may miss one that breaks above
+  that, and does miss one that breaks behind its cursor.
+- Free blocks' headers and newer blocks' headers use up a census's budget too.
+- The checksum is against accidents. A forged header passes, and so does an old one that's put back
+  in its place, if the block there now has the same span and is live or free as the old one was.
+- The stamps last for 2^56 - 2 allocations and resizes, and the next one panics.

@@ -10,7 +10,6 @@ import ./src/report
 import ./src/walk { Walk }
 
 pub type Offset = layout.Offset
-
 pub type Block = arena.Block
 pub type Owner = header.Owner
 pub type OutOfMemory = arena.OutOfMemory
@@ -119,7 +118,7 @@ pub fn Heap.cancel_census(edit self, cursor: Cursor) fails CensusEnded {
 }
 
 // Returns where a census has got to: the offset of a header, or the end of the heap.
-pub fn Heap.position(self, cursor: Cursor) -> Int fails CensusEnded {
+pub fn Heap.position(self, cursor: Cursor) -> Offset fails CensusEnded {
   @censuses[@index_of(cursor)].walk.position
 }
 

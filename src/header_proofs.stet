@@ -37,6 +37,7 @@ proof fn one_difference_survives(a_state: u32, a_word: u32, b_state: u32, b_word
     (a_state ^ a_word) != (b_state ^ b_word)
   } by bits
 
+  // If the two scrambled alike, undoing both would give the same word.
   scramble_can_be_undone(a_state ^ a_word)
   scramble_can_be_undone(b_state ^ b_word)
 }
