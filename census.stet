@@ -103,6 +103,9 @@ pub fn Heap.start_census(edit self) -> Cursor {
 // Reads at most `budget` headers. If that finishes the census, it returns the report.
 pub fn Heap.advance(edit self, cursor: Cursor, budget: Size) -> Report? fails CensusEnded {
   claim @has_same_blocks(old self)
+  claim Walk.advance.calls.size <= 1
+  claim before Walk.advance(_, _, given) { given == budget }
+  claim if succeeds { Walk.advance called }
 
   index = @index_of(cursor)
   @censuses[index].walk.advance(@arena, budget)
