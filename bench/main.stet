@@ -43,12 +43,18 @@ fn time_heap(block_count: Size) {
   Console.print("  allocate, while filling: {nanoseconds_each(start, block_count)} ns")
   for census_count in [0, 1, 4] { time_turnover(edit heap, edit blocks, census_count) }
 
+  walks = rounds.ceil_div(block_count)
   start = Clock.monotonic()
-  cursor = heap.start_census()
-  Console.print("  start a census: {nanoseconds_each(start, 1)} ns")
+  for _ in 0..walks {
+    cursor = heap.start_census()
+    while heap.advance(cursor, 16) is none {}
+  }
+
+  Console.print("  walk, for each live block: {nanoseconds_each(start, walks * block_count)} ns")
+
   start = Clock.monotonic()
-  while heap.advance(cursor, 16) is none {}
-  Console.print("  walk, for each live block: {nanoseconds_each(start, block_count)} ns")
+  for _ in 0..1000 { heap.cancel_census(heap.start_census()) }
+  Console.print("  start and cancel a census: {nanoseconds_each(start, 1000)} ns")
 }
 
 fn main() {
