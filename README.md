@@ -65,8 +65,8 @@ stray write can't mislead the allocator, and a cursor can step over a broken hea
 
 Allocating, freeing and resizing take time that's logarithmic in the heap's size, plus the copy if a
 block moves. Each running census adds at most four header reads to a call. A census's table takes
-132 KiB of the host's memory, and some microseconds to make when it starts. After that, it asks for
-memory only to list a broken header.
+528 bytes of the host's memory for each owner up to the highest that's been used, and is made when it
+starts. After that, a census asks for memory only to list a broken header.
 
 These times are from bench/main.stet, on a shared x86-64 server:
 

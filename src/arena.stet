@@ -44,6 +44,7 @@ pub type Arena {
   pub readonly layout: Layout,
   pub readonly next_stamp: Stamp = free_stamp + 1,
   pub readonly live: Total = Total {},
+  pub readonly highest_owner: Owner = 0,
 }
 
 pub fn Arena.new(capacity: Offset) -> Arena {
@@ -83,6 +84,7 @@ pub inline fn Arena.place(edit self, gap: Extent, size: Size, owner: Owner) -> B
 
   stamp = @next_stamp
   @next_stamp += 1
+  @highest_owner = max(@highest_owner, owner)
   @live = @live.plus(Total { blocks: 1, bytes: size })
   Header { stamp, owner, size: u32(size) }.write(edit @memory, gap.start)
   Block { start: gap.start, stamp }

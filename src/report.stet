@@ -3,7 +3,6 @@
 import ./header { Owner }
 import ./layout { Offset }
 
-const owner_count = 256
 pub const size_class_count = 33
 
 // Class 0 is for empty blocks, and class k is for sizes from 2^(k - 1) to 2^k - 1.
@@ -29,25 +28,30 @@ pub type Report {
   pub readonly live: Total,  // All that was live when the census started.
   pub readonly broken_headers: List<BrokenHeader> = [],  // In the order that they were met.
   counted: Total = Total {},
-  cells: List<Total>,
-} where cells.size == owner_count * size_class_count
+  rows: List<Row>,  // One for each owner, up to the highest that the heap has seen.
+}
 
-// The table is made in full here, so that counting a block never has to allocate.
-internal fn Report.new(live: Total) -> Report {
-  Report { live, cells: List.filled(owner_count * size_class_count, Total {}) }
+type Row { by_size: [Total; size_class_count] = [Total {}; size_class_count] }
+
+// The table is made in full here, so that counting a block doesn't have to allocate.
+internal fn Report.new(live: Total, highest_owner: Owner) -> Report {
+  Report { live, rows: List.filled(Int(highest_owner) + 1, Row {}) }
 }
 
 internal fn Report.count(edit self, owner: Owner, size: u32) {
+  // Only a forged header could have a higher owner.
+  if owner >= @rows.size { @rows.grow_to(Int(owner) + 1, Row {}) }
+
   block = Total { blocks: 1, bytes: size }
-  cell = cell_of(owner, size_class(size))
-  @cells[cell] = @cells[cell].plus(block)
+  edit cell = @rows[owner].by_size[size_class(size)]
+  cell = cell.plus(block)
   @counted = @counted.plus(block)
 }
 
 internal fn Report.add_broken(edit self, header: BrokenHeader) { @broken_headers.push(header) }
 
 pub fn Report.by_owner_and_size(self, owner: Owner, class: SizeClass) -> Total {
-  @cells[cell_of(owner, class)]
+  if owner < @rows.size { @rows[owner].by_size[class] } else { Total {} }
 }
 
 pub fn Report.by_owner(self, owner: Owner) -> Total {
@@ -58,11 +62,9 @@ pub fn Report.by_owner(self, owner: Owner) -> Total {
 
 pub fn Report.by_size(self, class: SizeClass) -> Total {
   var total = Total {}
-  for owner in 0..owner_count { total = total.plus(@by_owner_and_size(Owner(owner), class)) }
+  for row in @rows { total = total.plus(row.by_size[class]) }
   total
 }
 
 // Returns the part of `live` that's under no owner or size, because its headers were broken.
 pub fn Report.unreadable(self) -> Total { @live.minus(@counted) }
-
-fn cell_of(owner: Owner, class: SizeClass) -> Size { Int(owner) * size_class_count + class }

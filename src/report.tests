@@ -10,7 +10,7 @@ test size_class {
 }
 
 test "blocks add up by owner, by size and by both" {
-  var report = Report.new(Total { blocks: 5, bytes: 1000 })
+  var report = Report.new(Total { blocks: 5, bytes: 1000 }, 255)
   report.count(0, 0)
   report.count(0, 100)
   report.count(255, 64)
@@ -24,7 +24,7 @@ test "blocks add up by owner, by size and by both" {
 }
 
 test "the largest class of one owner isn't mixed with the smallest of the next" {
-  var report = Report.new(Total { blocks: 1, bytes: 0xffff_ffff })
+  var report = Report.new(Total { blocks: 1, bytes: 0xffff_ffff }, each(0, 3, 4))
   report.count(3, 0xffff_ffff)
   expect report.by_owner(3) == report.live and report.by_size(32) == report.live
   expect report.by_owner(4) == Total {}

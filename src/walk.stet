@@ -25,7 +25,7 @@ pub fn Walk.start(arena: Arena) -> Walk {
   Walk {
     first_new_stamp: arena.next_stamp,
     last_header: arena.layout.start_before(arena.layout.capacity),
-    report: Report.new(arena.live),
+    report: Report.new(arena.live, arena.highest_owner),
   }
 }
 
