@@ -68,13 +68,14 @@ block moves. Each running census adds at most four header reads to a call. A cen
 528 bytes of the host's memory for each owner up to the highest that's been used, and is made when it
 starts. After that, a census asks for memory only to list a broken header.
 
-These times are from bench/main.stet, on a shared x86-64 server:
+These times are from bench/main.stet, on a shared x86-64 server. Blocks are freed at random, so the
+larger heaps mostly wait for memory.
 
 | Live blocks | Free and allocate | The same, with a census reading one header | Walking, for each block |
 |-:|-:|-:|-:|
-| 1,000 | 90 ns | 120 ns | 60 ns |
-| 100,000 | 200 ns | 250 ns | 13 ns |
-| 10,000,000 | 700 ns | 800 ns | 35 ns |
+| 1,000 | 95 ns | 135 ns | 9 ns |
+| 100,000 | 300 ns | 370 ns | 13 ns |
+| 10,000,000 | 750 ns | 950 ns | 40 ns |
 
 ## What's proved
 

@@ -35,16 +35,9 @@ fn time_turnover(edit heap: Heap, edit blocks: [Block], census_count: Size) {
   for cursor in cursors { heap.cancel_census(cursor) }
 }
 
-fn time_heap(block_count: Size) {
-  Console.print("{block_count.with_commas()} live blocks")
-  var heap = Heap.new(block_count * 400), rng = random.new(99)
-  var start = Clock.monotonic()
-  var blocks = List.filled_by(block_count, _ => heap.allocate(random_size(rng.next()), 0))
-  Console.print("  allocate, while filling: {nanoseconds_each(start, block_count)} ns")
-  for census_count in [0, 1, 4] { time_turnover(edit heap, edit blocks, census_count) }
-
+fn time_censuses(edit heap: Heap, block_count: Size) {
   walks = rounds.ceil_div(block_count)
-  start = Clock.monotonic()
+  var start = Clock.monotonic()
   for _ in 0..walks {
     cursor = heap.start_census()
     while heap.advance(cursor, 16) is none {}
@@ -55,6 +48,16 @@ fn time_heap(block_count: Size) {
   start = Clock.monotonic()
   for _ in 0..1000 { heap.cancel_census(heap.start_census()) }
   Console.print("  start and cancel a census: {nanoseconds_each(start, 1000)} ns")
+}
+
+fn time_heap(block_count: Size) {
+  Console.print("{block_count.with_commas()} live blocks")
+  var heap = Heap.new(block_count * 400), rng = random.new(99)
+  start = Clock.monotonic()
+  var blocks = List.filled_by(block_count, _ => heap.allocate(random_size(rng.next()), 0))
+  Console.print("  allocate, while filling: {nanoseconds_each(start, block_count)} ns")
+  for census_count in [0, 1, 4] { time_turnover(edit heap, edit blocks, census_count) }
+  time_censuses(edit heap, block_count)
 }
 
 fn main() {
