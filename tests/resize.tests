@@ -1,4 +1,5 @@
 import census { Block, Heap }
+import random
 
 const letters = "abcdefghijklmnopqrstuvwxyzABCDEFGHIJKLMNOPQRSTUVWXYZ"
 
@@ -41,6 +42,21 @@ test "a block slides down over its own bytes when only its neighbor has room" {
   heap.free(lower)
   grown = heap.resize(block, 65)
   expect grown.offset() == 16 and heap.bytes(grown).starts_with(letters)
+}
+
+test "a large block keeps every byte, whether it moves up or slides down" {
+  size = each(65_537, 1_000_003)
+  var heap = Heap.new(3 * size), rng = random.new(size)
+  lower = heap.allocate(32, 0)
+  block = heap.allocate(size, 0)
+  _ = heap.allocate(0, 0)
+  contents = rng.bytes(size)
+  heap.bytes(block).copy_from(contents)
+  slides = each(true, false)
+  if slides { heap.free(lower) }
+  grown = heap.resize(block, size + 16)
+  expect if slides { grown.offset() == 16 } else { grown.offset() > size }
+  expect heap.bytes(grown).starts_with(contents)
 }
 
 test "a resize that can't fit leaves the block as it was" {
