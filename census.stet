@@ -131,6 +131,7 @@ fn Heap.index_of(self, cursor: Cursor) -> Size fails CensusEnded {
 
 // This has to be called before any header in `run` is rewritten.
 inline fn Heap.settle(edit self, run: Extent) {
+  proved require @arena.layout.is_run(run)
   claim identical(@arena, old @arena) and @censuses.size == old @censuses.size
   claim every census in @censuses { not run.surrounds(census.walk.position) }
 

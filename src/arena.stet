@@ -46,11 +46,24 @@ pub type Arena {
   pub readonly live: Total = Total {},
   pub readonly highest_owner: Owner = 0,
 }
+  claim @layout.is_valid()
 
 pub fn Arena.new(capacity: Offset) -> Arena {
-  var arena = Arena { memory: List.filled(capacity, u8(0)), layout: Layout.new(capacity) }
-  arena.write_free_header(Extent { start: 0, end: capacity })
-  arena
+  var memory = List.filled(capacity, u8(0))
+  write_free_header(edit memory, Extent { start: 0, end: capacity })
+  Arena { memory, layout: Layout.new(capacity) }
+}
+
+pub spec fn Arena.is_live(self, block: Extent) -> Bool {
+  @layout.is_block(block) and not @layout.starts_gap(block.start)
+}
+
+// Whether a plan frees a live block, and has a gap to put it in.
+pub spec fn Arena.allows(self, plan: ResizePlan, block: Extent) -> Bool {
+  @is_live(block)
+    and @layout.can_merge(block, plan.vacated)
+    and (plan.gap == plan.vacated
+      or (@layout.is_gap(plan.gap) and plan.gap.is_apart_from(plan.vacated)))
 }
 
 // Returns none if the block's header is broken: its checksum is wrong, or the layout disagrees.
@@ -62,6 +75,8 @@ pub inline fn Arena.header_of(self, block: Extent) -> Header? {
 }
 
 pub inline fn Arena.locate(self, block: Block) -> Located fails BadBlock {
+  claim if succeeds { @is_live(result.extent) }
+
   if not @layout.has_block_at(block.start) or @layout.is_free(block.start) { fail :stale }
   extent = @layout.block_at(block.start)
   header = @header_of(extent) else fail :broken_header
@@ -71,15 +86,20 @@ pub inline fn Arena.locate(self, block: Block) -> Located fails BadBlock {
 
 // Returns the free block that an allocation of this size would go in.
 pub inline fn Arena.find_gap(self, size: Size) -> Extent fails OutOfMemory {
+  claim if succeeds { @layout.is_gap(result) and result.size() >= span_of(size) }
+
   @layout.first_fit(span_of(size)) else fail OutOfMemory { size }
 }
 
 // Puts a new block at the start of a free one.
 pub inline fn Arena.place(edit self, gap: Extent, size: Size, owner: Owner) -> Block {
+  proved require @layout.is_gap(gap)
+  claim @layout.is_same_outside(old @layout, gap), @layout.is_boundary(gap.start)
+
   span = span_of(size)
   @layout.occupy(gap, span)
   if span < gap.size() {
-    @write_free_header(Extent { start: gap.start + span, end: gap.end })
+    write_free_header(edit @memory, Extent { start: gap.start + span, end: gap.end })
   }
 
   stamp = @next_stamp
@@ -92,14 +112,22 @@ pub inline fn Arena.place(edit self, gap: Extent, size: Size, owner: Owner) -> B
 
 // Frees a block, and joins it with the free neighbors in `merged`. Its bytes are left as they were.
 pub inline fn Arena.release(edit self, block: Located, merged: Extent) {
+  proved require @is_live(block.extent), @layout.can_merge(block.extent, merged)
+  claim @layout.is_same_outside(old @layout, merged), @layout.is_gap(merged)
+
   @layout.vacate(block.extent, merged)
-  @write_free_header(merged)
+  write_free_header(edit @memory, merged)
   @live = @live.minus(Total { blocks: 1, bytes: block.header.size })
 }
 
 // A block stays where it is if it can. Otherwise it goes in the lowest gap, counting the one that
 // it leaves behind.
 pub fn Arena.plan_resize(self, block: Located, size: Size) -> ResizePlan fails OutOfMemory {
+  proved require @is_live(block.extent)
+  claim if succeeds {
+    @allows(result, block.extent) and result.gap.size() >= span_of(size)
+  }
+
   span = span_of(size)
   merged = @layout.with_free_neighbors(block.extent)
   in_place = Extent { start: block.extent.start, end: merged.end }
@@ -114,6 +142,12 @@ pub fn Arena.plan_resize(self, block: Located, size: Size) -> ResizePlan fails O
 }
 
 pub fn Arena.resize(edit self, block: Located, plan: ResizePlan, size: Size) -> Block {
+  proved require @allows(plan, block.extent)
+  claim @layout.capacity == old @layout.capacity
+  claim every at: Offset {
+    if (old @layout).is_boundary(at) and not plan.vacated.surrounds(at) { @layout.is_boundary(at) }
+  }
+
   @release(block, plan.vacated)
 
   // The bytes have to move before `place` writes a free header, which may land among the old ones.
@@ -126,7 +160,7 @@ pub fn Arena.resize(edit self, block: Located, plan: ResizePlan, size: Size) -> 
   @place(plan.gap, size, block.header.owner)
 }
 
-inline fn Arena.write_free_header(edit self, gap: Extent) {
+inline fn write_free_header(edit memory: [u8], gap: Extent) {
   header = Header { stamp: free_stamp, owner: 0, size: u32(gap.size() - header_size) }
-  header.write(edit @memory, gap.start)
+  header.write(edit memory, gap.start)
 }

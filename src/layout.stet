@@ -3,6 +3,8 @@
 // This is kept apart from the heap's own bytes, so a stray write there can break a header, but
 // can't make two blocks overlap or send a walk astray. It takes about 3% of the heap's size.
 
+part proofs/layout
+
 import ./fit_tree { FitTree }
 
 // Every block starts and ends at a multiple of this many bytes.
@@ -18,7 +20,12 @@ pub data Extent { start: Offset, end: Offset } where start < end
 
 pub fn Extent.size(self) -> Int { @end - @start }
 
+pub spec fn Extent.has(self, at: Int) -> Bool { @start <= at < @end }
 pub spec fn Extent.surrounds(self, at: Offset) -> Bool { @start < at < @end }
+
+pub spec fn Extent.is_apart_from(self, other: Extent) -> Bool {
+  @end <= other.start or other.end <= @start
+}
 
 type Page {
   starts: u64 = 0,
@@ -36,9 +43,34 @@ pub type Layout {
   largest_free: FitTree,  // For each page, the size of the largest free block that starts in it.
 }
 
+// Whether a block starts here, or the heap ends.
+pub spec fn Layout.is_boundary(self, at: Int) -> Bool { has_start_bit(@pages, at) }
+
+pub spec fn Layout.starts_block(self, at: Int) -> Bool { at < @capacity and @is_boundary(at) }
+pub spec fn Layout.starts_gap(self, at: Int) -> Bool { has_free_bit(@pages, at) }
+
+// The first boundary after `at`.
+pub spec fn Layout.end_of(self, at: Int) -> Int { next_start(@pages, @capacity, at) }
+
+pub spec fn Layout.is_block(self, block: Extent) -> Bool {
+  @starts_block(block.start) and @end_of(block.start) == block.end
+}
+
+pub spec fn Layout.is_gap(self, gap: Extent) -> Bool { @is_block(gap) and @starts_gap(gap.start) }
+
+// Whether an extent is made of whole blocks.
+pub spec fn Layout.is_run(self, run: Extent) -> Bool {
+  @is_boundary(run.start) and @is_boundary(run.end)
+}
+
+// Whether the bitmaps cut the heap into blocks, and the pages' links and the tree agree with them.
+pub spec fn Layout.is_valid(self) -> Bool { @is_bounded() and @is_linked() and @is_indexed() }
+
 // Returns a layout that's one free block.
 pub fn Layout.new(capacity: Offset) -> Layout {
   require capacity > 0, capacity % alignment == 0
+  claim result.is_valid(), result.capacity == capacity
+  claim result.is_gap(Extent { start: 0, end: capacity })
 
   page_count = page_of(capacity) + 1
   var layout = Layout {
@@ -48,38 +80,56 @@ pub fn Layout.new(capacity: Offset) -> Layout {
   }
 
   layout.pages[page_of(capacity)].starts = bit_of(capacity)
+  prove every at: Offset {
+    layout.is_boundary(at) == (at == capacity) and not layout.starts_gap(at)
+  }
+
   layout.mark_free(Extent { start: 0, end: capacity })
+  prove layout.end_of(0) == capacity
+  prove layout.has_gap_of(0, capacity)
   layout
 }
 
-// Whether a block starts here, or the heap ends.
-pub fn Layout.is_boundary(self, at: Offset) -> Bool {
-  at % alignment == 0
+pub fn Layout.has_block_at(self, at: Offset) -> Bool {
+  claim result == @starts_block(at)
+
+  at < @capacity
+    and at % alignment == 0
     and page_of(at) < @pages.size
     and (@pages[page_of(at)].starts & bit_of(at)) != 0
 }
 
-pub fn Layout.has_block_at(self, at: Offset) -> Bool { at < @capacity and @is_boundary(at) }
-
-// Whether every boundary of an earlier layout is still there, apart from those inside `merged`.
-pub spec fn Layout.keeps_boundaries_outside(self, earlier: Layout, merged: Extent) -> Bool {
-  every at: Offset {
-    if earlier.is_boundary(at) and not merged.surrounds(at) { @is_boundary(at) }
+// Whether the blocks outside `run` are just what they were in an earlier layout.
+pub spec fn Layout.is_same_outside(self, earlier: Layout, run: Extent) -> Bool {
+  @capacity == earlier.capacity and every at: Offset {
+    if not run.has(at) {
+      @is_boundary(at) == earlier.is_boundary(at)
+        and @starts_gap(at) == earlier.starts_gap(at)
+        and @end_of(at) == earlier.end_of(at)
+    }
   }
 }
 
-pub spec fn Layout.keeps_boundaries(self, earlier: Layout) -> Bool {
-  every at: Offset {
-    if earlier.is_boundary(at) { @is_boundary(at) }
-  }
+// Whether `merged` is a block together with none, one or both of the free blocks beside it.
+pub spec fn Layout.can_merge(self, block: Extent, merged: Extent) -> Bool {
+  @is_block(block)
+    and (merged.start == block.start
+      or (@starts_gap(merged.start) and @end_of(merged.start) == block.start))
+    and (merged.end == block.end or (@starts_gap(block.end) and @end_of(block.end) == merged.end))
 }
 
 pub fn Layout.is_free(self, start: Offset) -> Bool {
+  claim if is_slot(start) { result == @starts_gap(start) }
+
   (@pages[page_of(start)].free_starts & bit_of(start)) != 0
 }
 
 // Returns the block that starts at `start`.
 pub inline fn Layout.block_at(self, start: Offset) -> Extent {
+  claim result.start == start
+  claim if @is_bounded() and @is_linked() and @starts_block(start) { @is_block(result) }
+
+  proof if @is_bounded() and @is_linked() and @starts_block(start) { finds_end(self, start) }
   page = @pages[page_of(start)]
   later = (page.starts >> slot_of(start)) >> 1
   end = if later == 0 { page.last_end } else { start + (later.trailing_zeros() + 1) * alignment }
@@ -88,6 +138,11 @@ pub inline fn Layout.block_at(self, start: Offset) -> Extent {
 
 // Returns the start of the block that ends at `end`.
 pub inline fn Layout.start_before(self, end: Offset) -> Offset {
+  claim if @is_valid() and end > 0 and @is_boundary(end) {
+    @starts_block(result) and @end_of(result) == end
+  }
+
+  proof if @is_valid() and end > 0 and @is_boundary(end) { finds_start(self, end) }
   page = @pages[page_of(end)]
   earlier = page.starts & (bit_of(end) - 1)
   if earlier == 0 { page.incoming_start } else { offset_at(page_of(end), earlier.bit_width() - 1) }
@@ -95,6 +150,13 @@ pub inline fn Layout.start_before(self, end: Offset) -> Offset {
 
 // Returns a block together with any free block on either side of it.
 pub inline fn Layout.with_free_neighbors(self, block: Extent) -> Extent {
+  proved require @is_valid(), @is_block(block)
+  claim @can_merge(block, result)
+  claim if @starts_gap(block.end) { result.end > block.end }
+  claim every start: Offset {
+    if @starts_gap(start) and @end_of(start) == block.start { result.start == start }
+  }
+
   var merged = block
   if @is_free(block.end) { merged.end = @block_at(block.end).end }
   if block.start > 0 {
@@ -105,16 +167,31 @@ pub inline fn Layout.with_free_neighbors(self, block: Extent) -> Extent {
   merged
 }
 
+// Whether every free block that starts below `limit` is smaller than `size`.
+pub spec fn Layout.has_no_room_below(self, limit: Int, size: Int) -> Bool {
+  every start: Offset {
+    if start < limit and @starts_gap(start) { @end_of(start) - start < size }
+  }
+}
+
 // Returns the lowest free block that has at least `size` bytes.
 pub inline fn Layout.first_fit(self, size: Int) -> Extent? {
   require size > 0
+  proved require @is_valid()
+  claim if result is some(gap) { @is_gap(gap) and gap.size() >= size }
+  claim @has_no_room_below(result?.start else @capacity, size)
 
   page = try @largest_free.first_at_least(try u32.of(size))
   var candidates = @pages[page].free_starts
+  spec var reached = page * page_size
   while candidates != 0 {
+    invariant @are_gaps_from(candidates, page, reached), @has_no_room_below(reached, size)
+
+    proof takes_lowest_gap(self, candidates, page, reached)
     gap = @block_at(offset_at(page, candidates.trailing_zeros()))
     if gap.size() >= size { return gap }
     candidates &= candidates - 1
+    spec reached = gap.start + alignment
   }
 
   panic("a page has the free block that the tree says it has")
@@ -123,33 +200,61 @@ pub inline fn Layout.first_fit(self, size: Int) -> Extent? {
 // Makes the first `size` bytes of a free block live, and splits off the rest.
 pub inline fn Layout.occupy(edit self, gap: Extent, size: Int) {
   require 0 < size <= gap.size()
-  claim @keeps_boundaries(old self)
+  proved require @is_valid(), @is_gap(gap), size % alignment == 0
+  claim @is_valid(), @is_same_outside(old self, gap)
+  claim @is_boundary(gap.start), not @starts_gap(gap.start), @end_of(gap.start) == gap.start + size
+  claim if size < gap.size() {
+    @starts_gap(gap.start + size) and @end_of(gap.start + size) == gap.end
+  }
 
-  @pages[page_of(gap.start)].free_starts &= ~bit_of(gap.start)
+  @mark_live(gap.start)
   split = gap.start + size
   if split < gap.end {
     @link(Extent { start: gap.start, end: split })
     @mark_free(Extent { start: split, end: gap.end })
   }
 
+  proof occupied(old self, self, gap, split)
   @note_shrunk(gap)
 }
 
 // Frees a live block. `merged` is that block and the free neighbors that it's to be joined with.
 pub inline fn Layout.vacate(edit self, block: Extent, merged: Extent) {
   require merged.start <= block.start, block.end <= merged.end
-  claim @keeps_boundaries_outside(old self, merged)
+  proved require @is_valid(), @can_merge(block, merged), not @starts_gap(block.start)
+  claim @is_valid(), @is_same_outside(old self, merged), @is_gap(merged)
 
   if merged.start < block.start { @unmark(block.start) }
   @mark_free(merged)
+  proof if block.end == merged.end { vacated(old self, self, block, merged) }
   if block.end < merged.end {
     @unmark(block.end)
+    proof vacated(old self, self, block, merged)
     @note_shrunk(Extent { start: block.end, end: merged.end })
   }
 }
 
+inline fn Layout.mark_live(edit self, start: Offset) {
+  proved require is_slot(start)
+  claim @has_same_links(old self), identical(@largest_free, old @largest_free)
+  claim every at: Offset { @is_boundary(at) == (old self).is_boundary(at) }
+  claim every at: Offset {
+    @starts_gap(at) == ((old self).starts_gap(at) and at != start)
+  }
+
+  @pages[page_of(start)].free_starts &= ~bit_of(start)
+}
+
 inline fn Layout.mark_free(edit self, block: Extent) {
-  claim @keeps_boundaries(old self)
+  proved require is_slot(block.start)
+  claim @is_relinked(old self, block), @is_raised(old self, block.start, block.size())
+  claim every at: Offset {
+    @is_boundary(at) == ((old self).is_boundary(at) or at == block.start)
+  }
+
+  claim every at: Offset {
+    @starts_gap(at) == ((old self).starts_gap(at) or at == block.start)
+  }
 
   edit page = @pages[page_of(block.start)]
   page.starts |= bit_of(block.start)
@@ -160,8 +265,13 @@ inline fn Layout.mark_free(edit self, block: Extent) {
 
 inline fn Layout.unmark(edit self, start: Offset) {
   require start % alignment == 0
+  claim @has_same_links(old self), identical(@largest_free, old @largest_free)
   claim every at: Offset {
-    if (old self).is_boundary(at) and at != start { @is_boundary(at) }
+    @is_boundary(at) == ((old self).is_boundary(at) and at != start)
+  }
+
+  claim every at: Offset {
+    @starts_gap(at) == ((old self).starts_gap(at) and at != start)
   }
 
   edit page = @pages[page_of(start)]
@@ -171,6 +281,10 @@ inline fn Layout.unmark(edit self, start: Offset) {
 
 // Lets each end of a block find the other, if they're in different pages.
 inline fn Layout.link(edit self, block: Extent) {
+  claim @is_relinked(old self, block), identical(@largest_free, old @largest_free)
+  claim every at: Offset { @is_boundary(at) == (old self).is_boundary(at) }
+  claim every at: Offset { @starts_gap(at) == (old self).starts_gap(at) }
+
   if page_of(block.start) != page_of(block.end) {
     @pages[page_of(block.start)].last_end = u32(block.end)
     @pages[page_of(block.end)].incoming_start = u32(block.start)
@@ -179,11 +293,25 @@ inline fn Layout.link(edit self, block: Extent) {
 
 // Brings the tree up to date after a free block has been used or absorbed.
 inline fn Layout.note_shrunk(edit self, former_gap: Extent) {
+  proved require @is_bounded(), @is_linked(), @covers_gaps()
+  proved require @is_backed_except(former_gap.start, former_gap.size())
+  claim @is_valid(), identical(@pages, old @pages), @capacity == old @capacity
+
   page = page_of(former_gap.start)
   if former_gap.size() < @largest_free.get(page) { return }
 
   var largest = 0, gaps = @pages[page].free_starts
+  spec var reached = page * page_size
   while gaps != 0 {
+    invariant @are_gaps_from(gaps, page, reached), @has_gap_of(page, largest)
+    invariant every start: Offset {
+      if page * page_size <= start < reached and @starts_gap(start) {
+        @end_of(start) - start <= largest
+      }
+    }
+
+    proof takes_lowest_gap(self, gaps, page, reached)
+    spec reached = page * page_size + (gaps.trailing_zeros() + 1) * alignment
     largest = max(largest, @block_at(offset_at(page, gaps.trailing_zeros())).size())
     gaps &= gaps - 1
   }

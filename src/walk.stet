@@ -19,7 +19,6 @@ pub type Walk {
 }
 
 pub fn Walk.start(arena: Arena) -> Walk {
-  require arena.layout.is_boundary(0)
   claim result.is_on_boundary(arena)
 
   Walk {
@@ -35,7 +34,8 @@ pub fn Walk.into_report(take self) -> Report { take @report }
 
 // Reads at most `budget` headers.
 pub fn Walk.advance(edit self, arena: Arena, budget: Size) {
-  claim if (old self).is_on_boundary(arena) { @is_on_boundary(arena) }
+  proved require @is_on_boundary(arena)
+  claim @is_on_boundary(arena)
   claim Walk.visit.calls.size <= budget
   claim @is_done() or @position >= old @position + budget
 
@@ -43,14 +43,15 @@ pub fn Walk.advance(edit self, arena: Arena, budget: Size) {
     if @is_done() { return }
     block = arena.layout.block_at(@position)
     @visit(arena, block)
-    @move_to(arena, block.end)
+    @position = block.end
   }
 }
 
 // Deals with a run of blocks whose headers are about to be rewritten. Those that the cursor hasn't
 // reached are read now, and a cursor that's among them moves to the header after them.
 pub fn Walk.settle(edit self, arena: Arena, run: Extent) {
-  claim if (old self).is_on_boundary(arena) { @is_on_boundary(arena) }
+  proved require @is_on_boundary(arena), arena.layout.is_run(run)
+  claim @is_on_boundary(arena)
   claim @position == if run.start <= old @position < run.end { run.end } else { old @position }
 
   var at = max(run.start, @position)
@@ -60,17 +61,12 @@ pub fn Walk.settle(edit self, arena: Arena, run: Extent) {
     at = block.end
   }
 
-  if run.start <= @position < run.end { @move_to(arena, run.end) }
+  if run.start <= @position < run.end { @position = run.end }
 }
 
-// The layout's word for where a block ends is checked here, since it's only tested.
-inline fn Walk.move_to(edit self, arena: Arena, boundary: Offset) {
-  require arena.layout.is_boundary(boundary)
-
-  @position = boundary
+pub spec fn Walk.is_on_boundary(self, arena: Arena) -> Bool {
+  arena.layout.is_boundary(@position) and @last_header < arena.layout.capacity
 }
-
-pub spec fn Walk.is_on_boundary(self, arena: Arena) -> Bool { arena.layout.is_boundary(@position) }
 
 inline fn Walk.visit(edit self, arena: Arena, block: Extent) {
   header = arena.header_of(block) else {
