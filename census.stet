@@ -6,6 +6,7 @@ pub module
 import ./src/arena { Arena }
 import ./src/header
 import ./src/layout { Extent, alignment }
+import ./src/ledger { Ledger, has_no_room_below, is_first_fit, is_resized_to }
 import ./src/report
 import ./src/walk { Walk }
 
@@ -40,17 +41,31 @@ type Census { cursor: Cursor, walk: Walk }
 
 // It's unique so that it can't be copied by accident, which would be a long pause.
 pub unique type Heap { arena: Arena, censuses: List<Census> = [], censuses_started: Int = 0 }
+  claim @arena.layout.has_merged_gaps()
   // No cursor is ever left pointing inside a block.
   claim every census in @censuses { census.walk.is_on_boundary(@arena) }
 
 // Returns an empty heap of `capacity` bytes, rounded down to a multiple of 16.
 pub fn Heap.new(capacity: Capacity) -> Heap {
+  claim result.live_blocks().is_empty(), result.capacity() == capacity / 16 * 16
+
   Heap { arena: Arena.new(capacity.round_down(alignment)) }
 }
 
 // Puts a block in the lowest gap that has room for it. Its bytes aren't cleared.
 pub fn Heap.allocate(edit self, size: Size, owner: Owner) -> Block fails OutOfMemory {
   claim if fails { identical(self, old self) }
+  claim if fails {
+    has_no_room_below(@live_blocks(), @capacity(), @capacity(), size)
+  }
+
+  claim if succeeds {
+    is_first_fit((old self).live_blocks(), @capacity(), result.header_start(), size)
+  }
+
+  claim if succeeds {
+    @arena.has_added(old @arena, (old self).live_blocks(), result, size, owner)
+  }
 
   gap = @arena.find_gap(size)
   @settle(gap)
@@ -59,6 +74,9 @@ pub fn Heap.allocate(edit self, size: Size, owner: Owner) -> Block fails OutOfMe
 
 pub fn Heap.free(edit self, block: Block) fails BadBlock {
   claim if fails { identical(self, old self) }
+  claim if succeeds {
+    identical(@live_blocks(), (old self).live_blocks().without(block.header_start()))
+  }
 
   found = @arena.locate(block)
   merged = @arena.layout.with_free_neighbors(found.extent)
@@ -70,7 +88,18 @@ pub fn Heap.free(edit self, block: Block) fails BadBlock {
 // can't grow where it is. Use the result from now on, since `block` is stale even if it didn't
 // move.
 pub fn Heap.resize(edit self, block: Block, size: Size) -> Block fails BadBlock | OutOfMemory {
+  spec others = (old self).live_blocks().without(block.header_start())
   claim if fails { identical(self, old self) }
+  claim if fails OutOfMemory(_) { has_no_room_below(others, @capacity(), @capacity(), size) }
+  claim if succeeds {
+    is_resized_to(
+      (old self).live_blocks(),
+      @capacity(),
+      block.header_start(),
+      result.header_start(),
+      size,
+    )
+  }
 
   found = @arena.locate(block)
   plan = @arena.plan_resize(found, size)
@@ -140,3 +169,8 @@ inline fn Heap.settle(edit self, run: Extent) {
 
 // Whether two heaps are the same down to the last byte, apart from their censuses.
 pub spec fn Heap.has_same_blocks(self, other: Heap) -> Bool { identical(@arena, other.arena) }
+
+// Each live block's stamp, owner and size, by where its header starts. Only proofs keep this.
+internal spec fn Heap.live_blocks(self) -> Ledger { @arena.ledger }
+
+internal spec fn Heap.capacity(self) -> Int { @arena.layout.capacity }

@@ -3,13 +3,19 @@
 // It knows nothing about censuses. Each change is planned by a method that only reads, and then
 // made by another, so that the heap can warn its censuses in between.
 
+part proofs/arena
+
 import ./header { Header, Owner, Stamp, free_stamp, header_size, span_of }
 import ./layout { Extent, Layout, Offset }
+import ./ledger { Ledger, end_of_block, has_no_room_below, has_room, is_first_fit, is_resized_to }
 import ./report { Total }
 
 // Names a live block until it's freed or resized, and nothing after that. Use it only with the heap
 // that it came from.
 pub type Block { start: Offset, stamp: Stamp }
+
+// The block's key in a ledger.
+pub spec fn Block.header_start(self) -> Offset { @start }
 
 // Returns where the block's bytes are in the heap's memory. Its header is the 16 bytes before.
 pub fn Block.offset(self) -> Int { @start + header_size }
@@ -45,10 +51,19 @@ pub type Arena {
   pub readonly next_stamp: Stamp = free_stamp + 1,
   pub readonly live: Total = Total {},
   pub readonly highest_owner: Owner = 0,
+  pub readonly ledger: ProofOnly<Ledger> = proof_only(SpecMap()),
 }
-  claim @layout.is_valid()
+  claim @layout.is_valid(), agrees(@layout, @ledger)
+  claim @next_stamp > free_stamp
+  claim every _, header in @ledger {
+    free_stamp < header.stamp < @next_stamp and header.owner <= @highest_owner
+  }
 
 pub fn Arena.new(capacity: Offset) -> Arena {
+  claim result.layout.capacity == capacity,
+    result.layout.has_merged_gaps(),
+    result.ledger.is_empty()
+
   var memory = List.filled(capacity, u8(0))
   write_free_header(edit memory, Extent { start: 0, end: capacity })
   Arena { memory, layout: Layout.new(capacity) }
@@ -62,8 +77,30 @@ pub spec fn Arena.is_live(self, block: Extent) -> Bool {
 pub spec fn Arena.allows(self, plan: ResizePlan, block: Extent) -> Bool {
   @is_live(block)
     and @layout.can_merge(block, plan.vacated)
+    and not @layout.starts_gap(plan.vacated.end)
     and (plan.gap == plan.vacated
-      or (@layout.is_gap(plan.gap) and plan.gap.is_apart_from(plan.vacated)))
+      or (@layout.is_gap(plan.gap)
+        and plan.gap.is_apart_from(plan.vacated)
+        and @layout.is_fully_merged(block, plan.vacated)))
+}
+
+// Whether the ledger is `others` and one more block, which has taken the next stamp.
+pub spec fn Arena.has_added(
+  self,
+  earlier: Arena,
+  others: Ledger,
+  block: Block,
+  size: Int,
+  owner: Owner,
+) -> Bool {
+  block.stamp == earlier.next_stamp
+    and @next_stamp == earlier.next_stamp + 1
+    and not others.has(block.start)
+    and @ledger.get(block.start) is some(header)
+    and header.stamp == block.stamp
+    and header.size == size
+    and header.owner == owner
+    and identical(@ledger, others.with_entry(block.start, header))
 }
 
 // Returns none if the block's header is broken: its checksum is wrong, or the layout disagrees.
@@ -75,7 +112,9 @@ pub inline fn Arena.header_of(self, block: Extent) -> Header? {
 }
 
 pub inline fn Arena.locate(self, block: Block) -> Located fails BadBlock {
-  claim if succeeds { @is_live(result.extent) }
+  claim if succeeds {
+    @is_live(result.extent) and result.extent.start == block.start
+  }
 
   if not @layout.has_block_at(block.start) or @layout.is_free(block.start) { fail :stale }
   extent = @layout.block_at(block.start)
@@ -86,15 +125,26 @@ pub inline fn Arena.locate(self, block: Block) -> Located fails BadBlock {
 
 // Returns the free block that an allocation of this size would go in.
 pub inline fn Arena.find_gap(self, size: Size) -> Extent fails OutOfMemory {
+  proved require @layout.has_merged_gaps()
   claim if succeeds { @layout.is_gap(result) and result.size() >= span_of(size) }
+  claim if succeeds { is_first_fit(@ledger, @layout.capacity, result.start, size) }
+  claim if fails {
+    has_no_room_below(@ledger, @layout.capacity, @layout.capacity, size)
+  }
 
-  @layout.first_fit(span_of(size)) else fail OutOfMemory { size }
+  gap = @layout.first_fit(span_of(size))
+  proof no_room_below(self, gap?.start else @layout.capacity, size)
+  proof if gap is some(found) { run_has_room(self, @ledger, found, size) }
+  gap else fail OutOfMemory { size }
 }
 
 // Puts a new block at the start of a free one.
 pub inline fn Arena.place(edit self, gap: Extent, size: Size, owner: Owner) -> Block {
   proved require @layout.is_gap(gap)
+  proved require @layout.has_merged_gaps_except(gap.start)
   claim @layout.is_same_outside(old @layout, gap), @layout.is_boundary(gap.start)
+  claim @layout.has_merged_gaps(), result.start == gap.start
+  claim @has_added(old self, old @ledger, result, size, owner)
 
   span = span_of(size)
   @layout.occupy(gap, span)
@@ -106,43 +156,66 @@ pub inline fn Arena.place(edit self, gap: Extent, size: Size, owner: Owner) -> B
   @next_stamp += 1
   @highest_owner = max(@highest_owner, owner)
   @live = @live.plus(Total { blocks: 1, bytes: size })
-  Header { stamp, owner, size: u32(size) }.write(edit @memory, gap.start)
+  header = Header { stamp, owner, size: u32(size) }
+  header.write(edit @memory, gap.start)
+  @ledger = proof_only(@ledger.with_entry(gap.start, header))
   Block { start: gap.start, stamp }
 }
 
 // Frees a block, and joins it with the free neighbors in `merged`. Its bytes are left as they were.
 pub inline fn Arena.release(edit self, block: Located, merged: Extent) {
   proved require @is_live(block.extent), @layout.can_merge(block.extent, merged)
+  proved require @layout.has_merged_gaps(), not @layout.starts_gap(merged.end)
   claim @layout.is_same_outside(old @layout, merged), @layout.is_gap(merged)
+  claim @layout.has_merged_gaps_except(merged.start)
+  claim if (old @layout).is_fully_merged(block.extent, merged) { @layout.has_merged_gaps() }
+  claim identical(@ledger, (old @ledger).without(block.extent.start)),
+    @next_stamp == old @next_stamp
 
   @layout.vacate(block.extent, merged)
   write_free_header(edit @memory, merged)
   @live = @live.minus(Total { blocks: 1, bytes: block.header.size })
+  @ledger = proof_only(@ledger.without(block.extent.start))
 }
 
 // A block stays where it is if it can. Otherwise it goes in the lowest gap, counting the one that
 // it leaves behind.
 pub fn Arena.plan_resize(self, block: Located, size: Size) -> ResizePlan fails OutOfMemory {
-  proved require @is_live(block.extent)
+  proved require @is_live(block.extent), @layout.has_merged_gaps()
+  spec others = @ledger.without(block.extent.start)
   claim if succeeds {
     @allows(result, block.extent) and result.gap.size() >= span_of(size)
+  }
+
+  claim if succeeds {
+    is_resized_to(@ledger, @layout.capacity, block.extent.start, result.gap.start, size)
+  }
+
+  claim if fails {
+    has_no_room_below(others, @layout.capacity, @layout.capacity, size)
   }
 
   span = span_of(size)
   merged = @layout.with_free_neighbors(block.extent)
   in_place = Extent { start: block.extent.start, end: merged.end }
+  proof rooms_without(self, block.extent, merged, size)
   if span <= in_place.size() { return ResizePlan { vacated: in_place, gap: in_place } }
   if span > merged.size() { return ResizePlan { vacated: merged, gap: @find_gap(size) } }
 
-  if @layout.first_fit(span) is some(gap) and gap.start < merged.start {
-    ResizePlan { vacated: merged, gap }
-  } else {
-    ResizePlan { vacated: merged, gap: merged }
-  }
+  lowest = @find_gap(size) catch _ { merged }
+  ResizePlan { vacated: merged, gap: if lowest.start < merged.start { lowest } else { merged } }
 }
 
 pub fn Arena.resize(edit self, block: Located, plan: ResizePlan, size: Size) -> Block {
-  proved require @allows(plan, block.extent)
+  proved require @allows(plan, block.extent), @layout.has_merged_gaps()
+  claim @layout.has_merged_gaps(), result.start == plan.gap.start
+  claim @has_added(
+    old self,
+    (old @ledger).without(block.extent.start),
+    result,
+    size,
+    block.header.owner,
+  )
   claim @layout.capacity == old @layout.capacity
   claim every at: Offset {
     if (old @layout).is_boundary(at) and not plan.vacated.surrounds(at) { @layout.is_boundary(at) }

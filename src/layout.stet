@@ -118,6 +118,25 @@ pub spec fn Layout.can_merge(self, block: Extent, merged: Extent) -> Bool {
     and (merged.end == block.end or (@starts_gap(block.end) and @end_of(block.end) == merged.end))
 }
 
+// Whether `merged` is a block together with all the free blocks beside it.
+pub spec fn Layout.is_fully_merged(self, block: Extent, merged: Extent) -> Bool {
+  @can_merge(block, merged)
+    and (merged.end > block.end or not @starts_gap(block.end))
+    and every start: Offset {
+      if @starts_gap(start) and @end_of(start) == block.start { merged.start == start }
+    }
+}
+
+// Whether no two gaps are side by side.
+pub spec fn Layout.has_merged_gaps(self) -> Bool { @has_merged_gaps_except(@capacity) }
+
+// A resize leaves two gaps that meet at `seam` for a moment, if its block is staying there.
+pub spec fn Layout.has_merged_gaps_except(self, seam: Int) -> Bool {
+  every start: Offset {
+    if @starts_gap(start) and @starts_gap(@end_of(start)) { @end_of(start) == seam }
+  }
+}
+
 pub fn Layout.is_free(self, start: Offset) -> Bool {
   claim if is_slot(start) { result == @starts_gap(start) }
 
@@ -151,11 +170,7 @@ pub inline fn Layout.start_before(self, end: Offset) -> Offset {
 // Returns a block together with any free block on either side of it.
 pub inline fn Layout.with_free_neighbors(self, block: Extent) -> Extent {
   proved require @is_valid(), @is_block(block)
-  claim @can_merge(block, result)
-  claim if @starts_gap(block.end) { result.end > block.end }
-  claim every start: Offset {
-    if @starts_gap(start) and @end_of(start) == block.start { result.start == start }
-  }
+  claim @is_fully_merged(block, result)
 
   var merged = block
   if @is_free(block.end) { merged.end = @block_at(block.end).end }

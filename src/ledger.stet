@@ -1,0 +1,39 @@
+// The words in which the heap's claims are stated. Nothing here is built.
+//
+// A ledger is the plainest account of a heap: the live blocks, by where their headers start. It
+// knows nothing of bitmaps or free blocks.
+
+import ./header { Header }
+import ./layout { Offset }
+
+pub type Ledger = SpecMap<Offset, Header>
+
+// Where a block ends, after its header, its bytes and its padding.
+pub spec fn end_of_block(start: Int, size: Int) -> Int { start + 16 + (size + 15) / 16 * 16 }
+
+// Whether a block of this size could start here, inside the heap and clear of every live block.
+pub spec fn has_room(ledger: Ledger, capacity: Int, start: Int, size: Int) -> Bool {
+  end = end_of_block(start, size)
+  end <= capacity
+    and every other, header in ledger { end <= other or end_of_block(other, header.size) <= start }
+}
+
+pub spec fn has_no_room_below(ledger: Ledger, capacity: Int, limit: Int, size: Int) -> Bool {
+  every start: Offset {
+    start >= limit or not has_room(ledger, capacity, start, size)
+  }
+}
+
+pub spec fn is_first_fit(ledger: Ledger, capacity: Int, start: Int, size: Int) -> Bool {
+  has_room(ledger, capacity, start, size) and has_no_room_below(ledger, capacity, start, size)
+}
+
+// Whether a block that's resized stays where it is if it can, and otherwise takes the first fit.
+pub spec fn is_resized_to(ledger: Ledger, capacity: Int, from: Offset, to: Int, size: Int) -> Bool {
+  others = ledger.without(from)
+  if has_room(others, capacity, from, size) {
+    to == from
+  } else {
+    is_first_fit(others, capacity, to, size)
+  }
+}

@@ -1,0 +1,89 @@
+// Why the layout's gaps are just the room that the ledger leaves.
+
+part of arena
+
+// Whether the ledger lists just the blocks that the layout says are live, at their sizes.
+spec fn agrees(layout: Layout, ledger: Ledger) -> Bool {
+  (every at: Offset {
+    ledger.has(at) == (layout.starts_block(at) and not layout.starts_gap(at))
+  }) and every at, header in ledger { layout.end_of(at) == end_of_block(at, header.size) }
+}
+
+// A gap, or a block with its free neighbors, is room for anything that's no larger.
+proof fn run_has_room(arena: Arena, others: Ledger, run: Extent, size: Size) {
+  require every at, header in others { arena.ledger.get(at) == header and not run.has(at) }
+  require arena.layout.is_run(run), span_of(size) <= run.size()
+  claim has_room(others, arena.layout.capacity, run.start, size)
+}
+
+// Any room in the ledger is within one gap, since no two gaps are side by side.
+proof fn room_is_in_a_gap(arena: Arena, start: Offset, size: Size) {
+  require arena.layout.has_merged_gaps(), has_room(arena.ledger, arena.layout.capacity, start, size)
+
+  spec gap = arena.layout.start_of(start)
+  claim arena.layout.starts_gap(gap), start + span_of(size) <= arena.layout.end_of(gap)
+
+  end = arena.layout.end_of(gap)
+  prove end > start
+  prove not arena.ledger.has(gap)
+  prove not arena.ledger.has(end) or start + span_of(size) <= end
+}
+
+// The room that a block would leave is `merged`, and any other room is there already.
+proof fn room_without(arena: Arena, block: Extent, merged: Extent, start: Offset, size: Size) {
+  require arena.layout.has_merged_gaps(),
+    arena.is_live(block),
+    arena.layout.is_fully_merged(block, merged)
+  require has_room(arena.ledger.without(block.start), arena.layout.capacity, start, size)
+
+  spec end = start + span_of(size)
+  claim (merged.start <= start and end <= merged.end) or end <= merged.start or merged.end <= start
+
+  others = arena.ledger.without(block.start)
+  prove merged.end == arena.layout.capacity or others.has(merged.end)
+  if merged.start > 0 {
+    previous = arena.layout.start_of(merged.start - 1)
+    prove arena.layout.end_of(previous) == merged.start
+    prove others.has(previous)
+  }
+}
+
+proof fn no_room_below(arena: Arena, limit: Int, size: Size) {
+  require arena.layout.has_merged_gaps(), arena.layout.has_no_room_below(limit, span_of(size))
+  claim every start: Offset {
+    if start < limit {
+      not has_room(arena.ledger, arena.layout.capacity, start, size)
+    }
+  } by {
+    if has_room(arena.ledger, arena.layout.capacity, start, size) {
+      room_is_in_a_gap(arena, start, size)
+    }
+  }
+}
+
+// All that a plan has to know of where a block could go.
+proof fn rooms_without(arena: Arena, block: Extent, merged: Extent, size: Size) {
+  require arena.layout.has_merged_gaps(),
+    arena.is_live(block),
+    arena.layout.is_fully_merged(block, merged)
+
+  spec layout = arena.layout
+  spec others = arena.ledger.without(block.start)
+  claim has_room(others, layout.capacity, block.start, size)
+    == (block.start + span_of(size) <= merged.end)
+  claim if span_of(size) <= merged.size() { has_room(others, layout.capacity, merged.start, size) }
+  claim every start: Offset {
+    if has_room(arena.ledger, layout.capacity, start, size) {
+      has_room(others, layout.capacity, start, size)
+    }
+  }
+
+  claim every start: Offset {
+    if has_room(others, layout.capacity, start, size) {
+      (merged.start <= start and start + span_of(size) <= merged.end)
+        or has_room(arena.ledger, layout.capacity, start, size)
+    }
+  } by {
+    room_without(arena, block, merged, start, size)
+  }
+}
