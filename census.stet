@@ -6,7 +6,7 @@ pub module
 import ./src/arena { Arena }
 import ./src/header
 import ./src/layout { Extent, alignment }
-import ./src/ledger { Ledger, has_no_room_below, is_first_fit, is_resized_to }
+import ./src/ledger { has_no_room, is_first_fit, is_resized_to }
 import ./src/report
 import ./src/walk { Walk }
 
@@ -40,32 +40,44 @@ CensusEnded is Shown {
 type Census { cursor: Cursor, walk: Walk }
 
 // It's unique so that it can't be copied by accident, which would be a long pause.
-pub unique type Heap { arena: Arena, censuses: List<Census> = [], censuses_started: Int = 0 }
+pub unique type Heap {
+  internal readonly arena: Arena,
+  censuses: List<Census> = [],
+  censuses_started: Int = 0,
+}
   claim @arena.layout.has_merged_gaps()
   // No cursor is ever left pointing inside a block.
   claim every census in @censuses { census.walk.is_on_boundary(@arena) }
+  // No call damages a header, or changes the heap's size.
+  claim every pub method except [bytes, memory] {
+    @arena.has_no_new_damage(old @arena) and @arena.memory.size == old @arena.memory.size
+  }
+  // A block that was freed or resized stays stale for good.
+  claim every pub method except [bytes, memory] {
+    every block: Block {
+      if (old @arena).has_retired(block) { @arena.has_retired(block) }
+    }
+  }
 
 // Returns an empty heap of `capacity` bytes, rounded down to a multiple of 16.
 pub fn Heap.new(capacity: Capacity) -> Heap {
-  claim result.live_blocks().is_empty(), result.capacity() == capacity / 16 * 16
+  claim result.arena.ledger.is_empty(), result.arena.memory.size == capacity / 16 * 16
+  claim result.arena.is_sound(), result.arena.is_intact()
 
   Heap { arena: Arena.new(capacity.round_down(alignment)) }
 }
 
 // Puts a block in the lowest gap that has room for it. Its bytes aren't cleared.
 pub fn Heap.allocate(edit self, size: Size, owner: Owner) -> Block fails OutOfMemory {
+  spec was = old @arena
   claim if fails { identical(self, old self) }
-  claim if fails {
-    has_no_room_below(@live_blocks(), @capacity(), @capacity(), size)
+  claim if fails { has_no_room(was.ledger, was.memory.size, size) }
+  claim if succeeds {
+    is_first_fit(was.ledger, was.memory.size, result.header_start(), size)
   }
 
-  claim if succeeds {
-    is_first_fit((old self).live_blocks(), @capacity(), result.header_start(), size)
-  }
-
-  claim if succeeds {
-    @arena.has_added(old @arena, (old self).live_blocks(), result, size, owner)
-  }
+  claim if succeeds { @arena.has_added(was, was.ledger, result, size, owner) }
+  claim @arena.keeps_bytes(was, was.ledger)
 
   gap = @arena.find_gap(size)
   @settle(gap)
@@ -73,10 +85,13 @@ pub fn Heap.allocate(edit self, size: Size, owner: Owner) -> Block fails OutOfMe
 }
 
 pub fn Heap.free(edit self, block: Block) fails BadBlock {
+  spec was = old @arena
+  spec others = was.ledger.without(block.header_start())
   claim if fails { identical(self, old self) }
-  claim if succeeds {
-    identical(@live_blocks(), (old self).live_blocks().without(block.header_start()))
-  }
+  claim if succeeds { identical(@arena.ledger, others) }
+  claim if was.is_sound() { succeeds == was.accepts(block) }
+  claim if was.is_sound() and succeeds { @arena.has_retired(block) }
+  claim @arena.keeps_bytes(was, others)
 
   found = @arena.locate(block)
   merged = @arena.layout.with_free_neighbors(found.extent)
@@ -88,18 +103,24 @@ pub fn Heap.free(edit self, block: Block) fails BadBlock {
 // can't grow where it is. Use the result from now on, since `block` is stale even if it didn't
 // move.
 pub fn Heap.resize(edit self, block: Block, size: Size) -> Block fails BadBlock | OutOfMemory {
-  spec others = (old self).live_blocks().without(block.header_start())
+  spec was = old @arena
+  spec from = block.header_start()
+  spec others = was.ledger.without(from)
   claim if fails { identical(self, old self) }
-  claim if fails OutOfMemory(_) { has_no_room_below(others, @capacity(), @capacity(), size) }
+  claim if fails OutOfMemory(_) { has_no_room(others, was.memory.size, size) }
   claim if succeeds {
-    is_resized_to(
-      (old self).live_blocks(),
-      @capacity(),
-      block.header_start(),
-      result.header_start(),
-      size,
-    )
+    is_resized_to(was.ledger, was.memory.size, from, result.header_start(), size)
   }
+
+  claim if was.is_sound() { (fails BadBlock(_)) == not was.accepts(block) }
+  claim if was.is_sound() and succeeds {
+    was.ledger.get(from) is some(before)
+      and @arena.has_added(was, others, result, size, before.owner)
+      and @arena.keeps_contents(was, from, result.header_start(), min(before.size, size))
+      and @arena.has_retired(block)
+  }
+
+  claim @arena.keeps_bytes(was, others)
 
   found = @arena.locate(block)
   plan = @arena.plan_resize(found, size)
@@ -111,12 +132,12 @@ pub fn Heap.resize(edit self, block: Block, size: Size) -> Block fails BadBlock 
 // Returns a block's bytes, to read or to change in place.
 pub fn Heap.bytes(self, block: Block) -> edit [u8] fails BadBlock {
   size = @arena.locate(block).header.size
-  @arena.memory[block.offset()..block.offset() + size]
+  @arena.bytes_in(block.offset(), block.offset() + size)
 }
 
 // Returns all of the heap's bytes, for a driver that works by offsets. A write that strays outside
 // its block can break a header.
-pub fn Heap.memory(self) -> edit [u8] { @arena.memory[..] }
+pub fn Heap.memory(self) -> edit [u8] { @arena.bytes_in(0, @arena.memory.size) }
 
 // Starts a census of the blocks that are live now. Any number can run at once, but each one adds a
 // little to every allocation, resize and free until it has finished or been canceled.
@@ -169,8 +190,3 @@ inline fn Heap.settle(edit self, run: Extent) {
 
 // Whether two heaps are the same down to the last byte, apart from their censuses.
 pub spec fn Heap.has_same_blocks(self, other: Heap) -> Bool { identical(@arena, other.arena) }
-
-// Each live block's stamp, owner and size, by where its header starts. Only proofs keep this.
-internal spec fn Heap.live_blocks(self) -> Ledger { @arena.ledger }
-
-internal spec fn Heap.capacity(self) -> Int { @arena.layout.capacity }

@@ -1,10 +1,46 @@
 // Laws about several calls. This file is only here for its proofs, and users can't import it.
-//
-// Each law takes two heaps that differ only in their censuses, and makes the same call on both.
-// They answer alike, and still differ only in their censuses. Starting, advancing or canceling a
-// census keeps that true as well, so no run of calls can tell whether a census was taken.
 
-import ./census { Block, Heap, Owner }
+import ./census { Block, Heap, Offset, Owner }
+import ./src/arena { contents_are_no_header }
+
+// `bytes` lends exactly the bytes of a live block, and refuses any other.
+pub fn read_block(heap: Heap, block: Block) -> List<u8> {
+  claim if heap.arena.is_sound() { succeeds == heap.arena.accepts(block) }
+  claim if succeeds and heap.arena.is_sound() {
+    heap.arena.ledger.get(block.header_start()) is some(header)
+      and result == heap.arena.memory[block.header_start() + 16..][..header.size]
+  }
+
+  copy heap.bytes(block)
+}
+
+// Whatever is written to a block, it damages no header and changes no other block.
+pub fn write_block(edit heap: Heap, block: Block, contents: [u8]) {
+  spec others = (old heap).arena.ledger.without(block.header_start())
+  claim heap.arena.has_no_new_damage(old heap.arena), heap.arena.keeps_bytes(old heap.arena, others)
+  claim identical(heap.arena.ledger, (old heap).arena.ledger)
+
+  heap.bytes(block).copy_from(contents)
+  proof contents_are_no_header(
+    old heap.arena,
+    heap.arena,
+    heap.arena.layout.block_at(block.header_start()),
+  )
+}
+
+// Live blocks are inside the heap and don't overlap, even if every header is broken or forged.
+pub proof fn blocks_are_apart(heap: Heap, low: Offset, high: Offset) {
+  claim if heap.arena.ledger.get(low) is some(header) {
+    low % 16 == 0
+      and low + 16 + header.size <= heap.arena.memory.size
+      and if low < high and heap.arena.ledger.has(high) { low + 16 + header.size <= high }
+  }
+}
+
+// Each of the next three laws takes two heaps that differ only in their censuses, and makes the
+// same call on both. They answer alike, and still differ only in their censuses. Starting,
+// advancing or canceling a census keeps that true as well, so no run of calls can tell whether one
+// was taken.
 
 pub fn allocate_in_both(edit a: Heap, edit b: Heap, size: Size, owner: Owner) -> (Block?, Block?) {
   claim if (old a).has_same_blocks(old b) { result.0 == result.1 and a.has_same_blocks(b) }

@@ -33,6 +33,8 @@ pub fn span_of(size: Size) -> Int { header_size + size.round_up(alignment) }
 
 pub inline fn Header.write(self, edit memory: [u8], at: Offset) {
   require at + header_size <= memory.size
+  claim if memory.size <= 1 << 32 { stored_at(memory, at) == self }
+  claim is_same_outside(memory, old memory, at, at + header_size)
 
   low = (u32.wrap(@stamp) <<% 8) | u32(@owner)
   high = u32(@stamp >> 24)
@@ -40,6 +42,12 @@ pub inline fn Header.write(self, edit memory: [u8], at: Offset) {
   memory.store_le32(at + 4, high)
   memory.store_le32(at + 8, @size)
   memory.store_le32(at + 12, checksum(at, low, high, @size))
+  prove memory.load_le32(at) == low, memory.load_le32(at + 4) == high
+  prove memory.load_le32(at + 8) == @size,
+    memory.load_le32(at + 12) == checksum(at, low, high, @size)
+  prove ((Int(high) << 24) | Int(low >> 8)) == @stamp, u8.wrap(low) == @owner
+  prove Header.read(memory, at) == self
+  proof unfold stored_at(memory, at)
 }
 
 // Returns none if the checksum is wrong.
@@ -51,6 +59,17 @@ pub inline fn Header.read(memory: [u8], at: Offset) -> Header? {
   size = memory.load_le32(at + 8)
   if memory.load_le32(at + 12) != checksum(at, low, high, size) { return none }
   Header { stamp: (Int(high) << 24) | Int(low >> 8), owner: u8.wrap(low), size }
+}
+
+// What `Header.read` returns, or none past the end of memory.
+pub spec fn stored_at(memory: [u8], at: Offset) -> Header? {
+  opaque
+  if at + header_size <= memory.size <= 1 << 32 { Header.read(memory, at) } else { none }
+}
+
+pub spec fn is_same_outside(memory: [u8], earlier: [u8], start: Int, end: Int) -> Bool {
+  memory.size == earlier.size
+    and every at in 0..memory.size { start <= at < end or memory[at] == earlier[at] }
 }
 
 fn checksum(at: Offset, low: u32, high: u32, size: u32) -> u32 {

@@ -1,4 +1,4 @@
-// What the header's format guarantees. Nothing here is called.
+// What the header's format guarantees. Only proofs use this.
 
 part of header
 
@@ -8,6 +8,17 @@ pub fn write_then_read(header: Header, edit memory: [u8], at: Offset) -> Header?
 
   header.write(edit memory, at)
   Header.read(memory, at)
+}
+
+// A write leaves alone every header that it doesn't touch.
+pub proof fn other_headers_are_kept(memory: [u8], earlier: [u8], start: Int, end: Int) {
+  require is_same_outside(memory, earlier, start, end)
+  claim every at: Offset {
+    if at + header_size <= start or end <= at { stored_at(memory, at) == stored_at(earlier, at) }
+  } by {
+    unfold stored_at(memory, at)
+    unfold stored_at(earlier, at)
+  }
 }
 
 // Damage that's confined to one of a sound header's four words is always noticed.

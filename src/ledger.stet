@@ -5,6 +5,7 @@
 
 import ./header { Header }
 import ./layout { Offset }
+import ./report { Total }
 
 pub type Ledger = SpecMap<Offset, Header>
 
@@ -18,14 +19,14 @@ pub spec fn has_room(ledger: Ledger, capacity: Int, start: Int, size: Int) -> Bo
     and every other, header in ledger { end <= other or end_of_block(other, header.size) <= start }
 }
 
-pub spec fn has_no_room_below(ledger: Ledger, capacity: Int, limit: Int, size: Int) -> Bool {
-  every start: Offset {
-    start >= limit or not has_room(ledger, capacity, start, size)
-  }
+pub spec fn has_no_room(ledger: Ledger, capacity: Int, size: Int) -> Bool {
+  every start: Offset { not has_room(ledger, capacity, start, size) }
 }
 
 pub spec fn is_first_fit(ledger: Ledger, capacity: Int, start: Int, size: Int) -> Bool {
-  has_room(ledger, capacity, start, size) and has_no_room_below(ledger, capacity, start, size)
+  has_room(ledger, capacity, start, size) and every lower: Offset {
+    lower >= start or not has_room(ledger, capacity, lower, size)
+  }
 }
 
 // Whether a block that's resized stays where it is if it can, and otherwise takes the first fit.
@@ -36,4 +37,9 @@ pub spec fn is_resized_to(ledger: Ledger, capacity: Int, from: Offset, to: Int, 
   } else {
     is_first_fit(others, capacity, to, size)
   }
+}
+
+pub spec fn is_total_of(total: Total, ledger: Ledger) -> Bool {
+  total.blocks == ledger.size()
+    and total.bytes == ledger.entry_list().sum(entry => entry.value.size)
 }

@@ -87,3 +87,16 @@ proof fn rooms_without(arena: Arena, block: Extent, merged: Extent, size: Size) 
     room_without(arena, block, merged, start, size)
   }
 }
+
+// A write to a block, past its header, damages no header and no other block.
+pub proof fn contents_are_no_header(before: Arena, after: Arena, block: Extent) {
+  require identical(after.layout, before.layout),
+    identical(after.ledger, before.ledger),
+    after.live == before.live
+  require before.layout.is_block(block)
+  require is_same_outside(after.memory, before.memory, block.start + header_size, block.end)
+  claim after.has_no_new_damage(before),
+    after.keeps_bytes(before, before.ledger.without(block.start))
+
+  other_headers_are_kept(after.memory, before.memory, block.start + header_size, block.end)
+}

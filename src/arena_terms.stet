@@ -1,0 +1,101 @@
+// The terms in which the claims about an arena are stated.
+
+part of arena
+
+pub spec fn Arena.is_live(self, block: Extent) -> Bool {
+  @layout.is_block(block) and not @layout.starts_gap(block.start)
+}
+
+// Whether a plan frees a live block, and has a gap to put it in.
+pub spec fn Arena.allows(self, plan: ResizePlan, block: Extent) -> Bool {
+  @is_live(block)
+    and @layout.can_merge(block, plan.vacated)
+    and not @layout.starts_gap(plan.vacated.end)
+    and (plan.gap == plan.vacated
+      or (@layout.is_gap(plan.gap)
+        and plan.gap.is_apart_from(plan.vacated)
+        and @layout.is_fully_merged(block, plan.vacated)))
+}
+
+// Whether the ledger is `others` and one more block, which has taken the next stamp.
+pub spec fn Arena.has_added(
+  self,
+  earlier: Arena,
+  others: Ledger,
+  block: Block,
+  size: Int,
+  owner: Owner,
+) -> Bool {
+  block.stamp == earlier.next_stamp
+    and @next_stamp == earlier.next_stamp + 1
+    and not others.has(block.start)
+    and @ledger.get(block.start) is some(header)
+    and header.stamp == block.stamp
+    and header.size == size
+    and header.owner == owner
+    and identical(@ledger, others.with_entry(block.start, header))
+}
+
+// The header of the block that starts here, unless it's broken.
+pub spec fn Arena.believed(self, at: Offset) -> Header? {
+  header = try stored_at(@memory, at)
+  fits = end_of_block(at, header.size) == @layout.end_of(at)
+  if fits and (header.stamp == free_stamp) == @layout.starts_gap(at) { header } else { none }
+}
+
+pub spec fn Arena.is_broken(self, at: Offset) -> Bool {
+  @layout.starts_block(at) and @believed(at) is none
+}
+
+// Whether a live block's header passes every check, and yet isn't what the heap wrote.
+pub spec fn Arena.is_forged(self, at: Offset) -> Bool {
+  @ledger.has(at) and @believed(at) is not none and @believed(at) != @ledger.get(at)
+}
+
+// Whether no header is forged, and none has put the running total wrong. Some may be broken.
+pub spec fn Arena.is_sound(self) -> Bool {
+  is_total_of(@live, @ledger) and every at: Offset { not @is_forged(at) }
+}
+
+pub spec fn Arena.is_intact(self) -> Bool {
+  every at: Offset { not @is_broken(at) }
+}
+
+pub spec fn Arena.has_no_new_damage(self, earlier: Arena) -> Bool {
+  (@is_sound() or not earlier.is_sound())
+    and every at: Offset { earlier.is_broken(at) or not @is_broken(at) }
+}
+
+// Whether every block in `kept` still has the bytes that it had, from its header to its padding.
+pub spec fn Arena.keeps_bytes(self, earlier: Arena, kept: Ledger) -> Bool {
+  every start, header in kept {
+    every at in start..end_of_block(start, header.size) {
+      @memory.get(at) == earlier.memory.get(at)
+    }
+  }
+}
+
+// Whether the first `size` bytes of the block at `to` are those that the one at `from` had.
+pub spec fn Arena.keeps_contents(self, earlier: Arena, from: Int, to: Int, size: Int) -> Bool {
+  every at in 0..size {
+    @memory.get(to + header_size + at) == earlier.memory.get(from + header_size + at)
+  }
+}
+
+// Whether `block` is live, and hasn't been resized.
+pub spec fn Arena.holds(self, block: Block) -> Bool {
+  @ledger.get(block.start)?.stamp == block.stamp
+}
+
+// Whether `block` has been freed or resized. No later block can have its stamp.
+pub spec fn Arena.has_retired(self, block: Block) -> Bool {
+  block.stamp < @next_stamp and not @holds(block)
+}
+
+pub spec fn Arena.accepts(self, block: Block) -> Bool {
+  @holds(block) and not @is_broken(block.start)
+}
+
+pub spec fn Arena.is_located(self, block: Located) -> Bool {
+  @is_live(block.extent) and @believed(block.extent.start) == block.header
+}
