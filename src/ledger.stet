@@ -5,7 +5,7 @@
 
 import ./header { Header }
 import ./layout { Offset }
-import ./report { Total }
+import ./report { SizeClass, Total }
 
 pub type Ledger = SpecMap<Offset, Header>
 
@@ -42,4 +42,16 @@ pub spec fn is_resized_to(ledger: Ledger, capacity: Int, from: Offset, to: Int, 
 pub spec fn is_total_of(total: Total, ledger: Ledger) -> Bool {
   total.blocks == ledger.size()
     and total.bytes == ledger.entry_list().sum(entry => entry.value.size)
+}
+
+pub spec fn is_total_where(total: Total, ledger: Ledger, is_chosen: fn(Header) -> Bool) -> Bool {
+  entries = ledger.entry_list()
+  total.blocks == entries.sum(entry => if is_chosen(entry.value) { 1 } else { 0 })
+    and total.bytes
+      == entries.sum(entry => if is_chosen(entry.value) { Int(entry.value.size) } else { 0 })
+}
+
+// Class 0 is for empty blocks, and class k is for sizes from 2^(k - 1) to 2^k - 1.
+pub spec fn is_in_class(size: u32, class: SizeClass) -> Bool {
+  (1 << class) / 2 <= size < 1 << class
 }

@@ -1,14 +1,19 @@
 // What a census found.
 
-import ./header { Owner }
+import ./header { Header, Owner }
 import ./layout { Offset }
+import ./ledger { Ledger, is_in_class, is_total_of, is_total_where }
 
 pub const size_class_count = 33
 
 // Class 0 is for empty blocks, and class k is for sizes from 2^(k - 1) to 2^k - 1.
 pub type SizeClass = Int where 0 <= it < size_class_count
 
-pub fn size_class(size: u32) -> SizeClass { size.bit_width() }
+pub fn size_class(size: u32) -> SizeClass {
+  claim every class: SizeClass { is_in_class(size, class) == (class == result) }
+
+  size.bit_width()
+}
 
 // A number of blocks, and the sum of the sizes that were asked for.
 pub data Total { blocks: Int = 0, bytes: Int = 0 }
@@ -29,16 +34,51 @@ pub type Report {
   pub readonly broken_headers: List<BrokenHeader> = [],  // In the order that they were met.
   counted: Total = Total {},
   rows: List<Row>,  // One for each owner, up to the highest that the heap has seen.
+  blocks: ProofOnly<Ledger> = proof_only(SpecMap()),  // Each block that has been counted.
+}
+
+internal spec fn Report.counted_blocks(self) -> Ledger { @blocks }
+
+// The number of owners that the table has room for.
+pub spec fn Report.row_count(self) -> Int { @rows.size }
+
+// Whether the totals are those of the counted blocks, with each taken once.
+pub spec fn Report.is_tallied(self) -> Bool {
+  is_total_of(@counted, @blocks)
+    and (every _, header in @blocks { header.owner < @rows.size })
+    and @rows.size <= 256
+    and every owner: Owner {
+      every class: SizeClass {
+        is_total_where(
+          @cell(owner, class),
+          @blocks,
+          header => header.owner == owner and is_in_class(header.size, class),
+        )
+      }
+    }
+}
+
+spec fn Report.cell(self, owner: Owner, class: SizeClass) -> Total {
+  if owner < @rows.size { @rows[owner].by_size[class] } else { Total {} }
 }
 
 type Row { by_size: [Total; size_class_count] = [Total {}; size_class_count] }
 
 // The table is made in full here, so that counting a block doesn't have to allocate.
 internal fn Report.new(live: Total, highest_owner: Owner) -> Report {
+  claim result.live == live, result.broken_headers.is_empty(), result.row_count() > highest_owner
+  claim result.counted_blocks().is_empty(), result.is_tallied()
+
   Report { live, rows: List.filled(Int(highest_owner) + 1, Row {}) }
 }
 
-internal fn Report.count(edit self, owner: Owner, size: u32) {
+internal fn Report.count(edit self, at: Offset, header: Header) {
+  claim identical(@counted_blocks(), (old self).counted_blocks().with_entry(at, header))
+  claim if (old self).is_tallied() and not (old self).counted_blocks().has(at) { @is_tallied() }
+  claim if header.owner < (old self).row_count() { @row_count() == (old self).row_count() }
+
+  Header { owner, size, .. } = header
+
   // Only a forged header could have a higher owner.
   if owner >= @rows.size { @rows.grow_to(Int(owner) + 1, Row {}) }
 
@@ -46,25 +86,72 @@ internal fn Report.count(edit self, owner: Owner, size: u32) {
   edit cell = @rows[owner].by_size[size_class(size)]
   cell = cell.plus(block)
   @counted = @counted.plus(block)
+  @blocks = proof_only(@blocks.with_entry(at, header))
 }
 
 internal fn Report.add_broken(edit self, header: BrokenHeader) { @broken_headers.push(header) }
 
 pub fn Report.by_owner_and_size(self, owner: Owner, class: SizeClass) -> Total {
+  claim if @is_tallied() {
+    is_total_where(
+      result,
+      @counted_blocks(),
+      header => header.owner == owner and is_in_class(header.size, class),
+    )
+  }
+
   if owner < @rows.size { @rows[owner].by_size[class] } else { Total {} }
 }
 
 pub fn Report.by_owner(self, owner: Owner) -> Total {
+  claim if @is_tallied() {
+    is_total_where(result, @counted_blocks(), header => header.owner == owner)
+  }
+
   var total = Total {}
-  for class in 0..size_class_count { total = total.plus(@by_owner_and_size(owner, class)) }
+  for class in 0..size_class_count {
+    invariant if @is_tallied() {
+      is_total_where(
+        total,
+        @blocks,
+        header => header.owner == owner and header.size.bit_width() < class,
+      )
+    }
+
+    total = total.plus(@by_owner_and_size(owner, class))
+  }
+
   total
 }
 
 pub fn Report.by_size(self, class: SizeClass) -> Total {
+  claim if @is_tallied() {
+    is_total_where(result, @counted_blocks(), header => is_in_class(header.size, class))
+  }
+
   var total = Total {}
-  for row in @rows { total = total.plus(row.by_size[class]) }
+  for owner, row in @rows {
+    invariant if @is_tallied() {
+      is_total_where(
+        total,
+        @blocks,
+        header => header.owner < owner and is_in_class(header.size, class),
+      )
+    }
+
+    total = total.plus(row.by_size[class])
+  }
+
   total
 }
 
 // Returns the part of `live` that's under no owner or size, because its headers were broken.
-pub fn Report.unreadable(self) -> Total { @live.minus(@counted) }
+pub fn Report.unreadable(self) -> Total {
+  claim if @is_tallied() {
+    result.blocks == @live.blocks - @counted_blocks().size()
+      and result.bytes
+        == @live.bytes - @counted_blocks().entry_list().sum(entry => entry.value.size)
+  }
+
+  @live.minus(@counted)
+}

@@ -1,3 +1,7 @@
+fn Report.count_block(edit self, owner: Owner, size: u32) {
+  @count(0, Header { stamp: 1, owner, size })
+}
+
 test size_class {
   0           => 0
   1           => 1
@@ -11,10 +15,10 @@ test size_class {
 
 test "blocks add up by owner, by size and by both" {
   var report = Report.new(Total { blocks: 5, bytes: 1000 }, 255)
-  report.count(0, 0)
-  report.count(0, 100)
-  report.count(255, 64)
-  report.count(255, 127)
+  report.count_block(0, 0)
+  report.count_block(0, 100)
+  report.count_block(255, 64)
+  report.count_block(255, 127)
 
   expect report.by_owner(0) == Total { blocks: 2, bytes: 100 }
   expect report.by_owner(1) == Total {}
@@ -25,7 +29,7 @@ test "blocks add up by owner, by size and by both" {
 
 test "the largest class of one owner isn't mixed with the smallest of the next" {
   var report = Report.new(Total { blocks: 1, bytes: 0xffff_ffff }, each(0, 3, 4))
-  report.count(3, 0xffff_ffff)
+  report.count_block(3, 0xffff_ffff)
   expect report.by_owner(3) == report.live and report.by_size(32) == report.live
   expect report.by_owner(4) == Total {}
 }

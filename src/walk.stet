@@ -75,7 +75,5 @@ inline fn Walk.visit(edit self, arena: Arena, block: Extent) {
     return
   }
 
-  if not header.is_free() and header.stamp < @first_new_stamp {
-    @report.count(header.owner, header.size)
-  }
+  if not header.is_free() and header.stamp < @first_new_stamp { @report.count(block.start, header) }
 }

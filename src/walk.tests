@@ -1,8 +1,8 @@
-import ./report { Total }
+import ./report { rows_in }
 
 test "a walk starts with a row for each owner up to the highest, so its table needn't grow" {
   var arena = Arena.new(1024)
   highest = u8(each(0, 1, 128, 255))
   for owner in [0, highest, highest / 2] { _ = arena.place(arena.find_gap(1), 1, owner) }
-  expect Walk.start(arena).report == Report.new(Total { blocks: 3, bytes: 3 }, highest)
+  expect rows_in(Walk.start(arena).report) == Int(highest) + 1
 }

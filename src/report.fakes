@@ -1,0 +1,2 @@
+// Returns how many owners a report's table has room for.
+pub fn rows_in(report: Report) -> Size { report.rows.size }
