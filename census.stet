@@ -8,7 +8,7 @@ import ./src/header
 import ./src/layout { Extent, alignment }
 import ./src/ledger { has_no_room, is_first_fit, is_resized_to }
 import ./src/report
-import ./src/walk { Walk }
+import ./src/walk { Walk, is_census_of, stays_accurate }
 
 pub type Offset = layout.Offset
 pub type Block = arena.Block
@@ -48,6 +48,19 @@ pub unique type Heap {
   claim @arena.layout.has_merged_gaps()
   // No cursor is ever left pointing inside a block.
   claim every census in @censuses { census.walk.is_on_boundary(@arena) }
+  claim every index, census in @censuses {
+    census.cursor.number < @censuses_started
+      and every earlier in 0..index { @censuses[earlier].cursor != census.cursor }
+  }
+  // Each census stays accurate through every call, so long as no header is forged.
+  claim every pub method except [bytes, memory] {
+    (if (old self).is_accurate() { @is_accurate() })
+      and if (old self).is_undamaged() { @is_undamaged() }
+  }
+  // A census goes on until it's finished or canceled, and never goes back.
+  claim every pub method except [bytes, memory, advance, cancel_census] {
+    every cursor: Cursor { @keeps_census(old self, cursor) }
+  }
   // No call damages a header, or changes the heap's size.
   claim every pub method except [bytes, memory] {
     @arena.has_no_new_damage(old @arena) and @arena.memory.size == old @arena.memory.size
@@ -62,7 +75,7 @@ pub unique type Heap {
 // Returns an empty heap of `capacity` bytes, rounded down to a multiple of 16.
 pub fn Heap.new(capacity: Capacity) -> Heap {
   claim result.arena.ledger.is_empty(), result.arena.memory.size == capacity / 16 * 16
-  claim result.arena.is_sound(), result.arena.is_intact()
+  claim result.is_accurate(), result.is_undamaged()
 
   Heap { arena: Arena.new(capacity.round_down(alignment)) }
 }
@@ -125,8 +138,17 @@ pub fn Heap.resize(edit self, block: Block, size: Size) -> Block fails BadBlock 
   found = @arena.locate(block)
   plan = @arena.plan_resize(found, size)
   if plan.gap != plan.vacated { @settle(plan.gap) }
+  prove if (old self).is_accurate() { @is_accurate() }
   @settle(plan.vacated)
-  @arena.resize(found, plan, size)
+  resized = @arena.resize(found, plan, size)
+  prove @arena.has_renewed(was, plan.vacated)
+  prove every census in @censuses {
+    if (old self).is_accurate() { census.walk.is_accurate(@arena) }
+  } by {
+    stays_accurate(census.walk, was, @arena, plan.vacated)
+  }
+
+  resized
 }
 
 // Returns a block's bytes, to read or to change in place.
@@ -142,7 +164,8 @@ pub fn Heap.memory(self) -> edit [u8] { @arena.bytes_in(0, @arena.memory.size) }
 // Starts a census of the blocks that are live now. Any number can run at once, but each one adds a
 // little to every allocation, resize and free until it has finished or been canceled.
 pub fn Heap.start_census(edit self) -> Cursor {
-  claim @has_same_blocks(old self)
+  claim @has_same_blocks(old self), (old self).walk_of(result) is none
+  claim @walk_of(result) is some(walk) and identical(walk.live_at_start, @arena.ledger)
 
   cursor = Cursor { number: @censuses_started }
   @censuses_started += 1
@@ -156,6 +179,19 @@ pub fn Heap.advance(edit self, cursor: Cursor, budget: Size) -> Report? fails Ce
   claim Walk.advance.calls.size <= 1
   claim before Walk.advance(_, _, given) { given == budget }
   claim if succeeds { Walk.advance called }
+  claim fails == ((old self).walk_of(cursor) is none)
+  claim every other: Cursor { other == cursor or @keeps_census(old self, other) }
+  claim if succeeds and (old self).walk_of(cursor) is some(was) {
+    if result is some(report) {
+      @walk_of(cursor) is none
+        and (if (old self).is_accurate() { is_census_of(report, was.live_at_start) })
+        and if (old self).is_undamaged() { report.broken_headers.is_empty() }
+    } else {
+      @walk_of(cursor) is some(now)
+        and now.continues(was)
+        and was.position + budget <= now.position < @arena.memory.size
+    }
+  }
 
   index = @index_of(cursor)
   @censuses[index].walk.advance(@arena, budget)
@@ -165,7 +201,8 @@ pub fn Heap.advance(edit self, cursor: Cursor, budget: Size) -> Report? fails Ce
 }
 
 pub fn Heap.cancel_census(edit self, cursor: Cursor) fails CensusEnded {
-  claim @has_same_blocks(old self)
+  claim @has_same_blocks(old self), @walk_of(cursor) is none
+  claim every other: Cursor { other == cursor or @keeps_census(old self, other) }
 
   _ = @censuses.swap_remove(@index_of(cursor))
 }
@@ -184,9 +221,40 @@ inline fn Heap.settle(edit self, run: Extent) {
   proved require @arena.layout.is_run(run)
   claim identical(@arena, old @arena) and @censuses.size == old @censuses.size
   claim every census in @censuses { not run.surrounds(census.walk.position) }
+  claim @censuses_started == old @censuses_started
+  claim every index, census in @censuses { census.has_settled((old @censuses)[index], @arena, run) }
 
   for edit census in @censuses { census.walk.settle(@arena, run) }
 }
 
 // Whether two heaps are the same down to the last byte, apart from their censuses.
 pub spec fn Heap.has_same_blocks(self, other: Heap) -> Bool { identical(@arena, other.arena) }
+
+spec fn Heap.walk_of(self, cursor: Cursor) -> Walk? {
+  index = try @censuses.find_where(census => census.cursor == cursor)
+  @censuses[index].walk
+}
+
+spec fn Heap.keeps_census(self, earlier: Heap, cursor: Cursor) -> Bool {
+  was = earlier.walk_of(cursor) else return true
+  @walk_of(cursor) is some(now) and now.continues(was)
+}
+
+// Whether no header is forged, and every running census is on its way to the right answer.
+internal spec fn Heap.is_accurate(self) -> Bool {
+  @arena.is_sound() and every census in @censuses { census.walk.is_accurate(@arena) }
+}
+
+// Whether no header is broken, and no running census has met one that was.
+internal spec fn Heap.is_undamaged(self) -> Bool {
+  @arena.is_intact() and every census in @censuses { census.walk.has_met_no_damage() }
+}
+
+spec fn Census.has_settled(self, earlier: Census, arena: Arena, run: Extent) -> Bool {
+  @cursor == earlier.cursor
+    and @walk.continues(earlier.walk)
+    and (if arena.is_intact() and earlier.walk.has_met_no_damage() { @walk.has_met_no_damage() })
+    and if arena.is_sound() and earlier.walk.is_accurate(arena) {
+      @walk.is_accurate_without(arena, run.start, run.end)
+    }
+}

@@ -1,7 +1,9 @@
 // Laws about several calls. This file is only here for its proofs, and users can't import it.
 
-import ./census { Block, Heap, Offset, Owner }
+import ./census { Block, Heap, Offset, Owner, Report, SizeClass, Total }
 import ./src/arena { contents_are_no_header }
+import ./src/ledger { Ledger, is_in_class, is_total_of, is_total_where }
+import ./src/walk { counted_all, is_census_of }
 
 // `bytes` lends exactly the bytes of a live block, and refuses any other.
 pub fn read_block(heap: Heap, block: Block) -> List<u8> {
@@ -19,6 +21,8 @@ pub fn write_block(edit heap: Heap, block: Block, contents: [u8]) {
   spec others = (old heap).arena.ledger.without(block.header_start())
   claim heap.arena.has_no_new_damage(old heap.arena), heap.arena.keeps_bytes(old heap.arena, others)
   claim identical(heap.arena.ledger, (old heap).arena.ledger)
+  claim if (old heap).is_accurate() { heap.is_accurate() }
+  claim if (old heap).is_undamaged() { heap.is_undamaged() }
 
   heap.bytes(block).copy_from(contents)
   proof contents_are_no_header(
@@ -26,6 +30,32 @@ pub fn write_block(edit heap: Heap, block: Block, contents: [u8]) {
     heap.arena,
     heap.arena.layout.block_at(block.header_start()),
   )
+}
+
+// A stray write can break any number of headers. Unless it forges one, the censuses stay accurate.
+pub fn write_anywhere(edit heap: Heap, contents: [u8]) {
+  claim identical(heap.arena.ledger, (old heap).arena.ledger)
+  claim if (old heap).is_accurate() {
+    heap.is_accurate() or any at: Offset { heap.arena.is_forged(at) }
+  }
+
+  heap.memory().copy_from(contents)
+}
+
+// If it lists no broken header, a finished census has the exact totals of what was live at its
+// start.
+pub proof fn totals_are_exact(report: Report, live: Ledger, owner: Owner, class: SizeClass) {
+  require is_census_of(report, live), report.broken_headers.is_empty()
+  claim is_total_of(report.live, live), report.unreadable() == Total {}
+  claim is_total_where(report.by_owner(owner), live, header => header.owner == owner)
+  claim is_total_where(report.by_size(class), live, header => is_in_class(header.size, class))
+  claim is_total_where(
+    report.by_owner_and_size(owner, class),
+    live,
+    header => header.owner == owner and is_in_class(header.size, class),
+  )
+
+  counted_all(report, live)
 }
 
 // Live blocks are inside the heap and don't overlap, even if every header is broken or forged.

@@ -99,3 +99,14 @@ pub spec fn Arena.accepts(self, block: Block) -> Bool {
 pub spec fn Arena.is_located(self, block: Located) -> Bool {
   @is_live(block.extent) and @believed(block.extent.start) == block.header
 }
+
+// Whether the blocks in `run` are gone, the others are as they were, and any new one is newer.
+pub spec fn Arena.has_renewed(self, earlier: Arena, run: Extent) -> Bool {
+  @next_stamp >= earlier.next_stamp and every at: Offset {
+    if earlier.ledger.has(at) and not run.has(at) {
+      @ledger.get(at) == earlier.ledger.get(at)
+    } else {
+      if @ledger.get(at) is some(header) { header.stamp >= earlier.next_stamp }
+    }
+  }
+}

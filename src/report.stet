@@ -66,7 +66,9 @@ type Row { by_size: [Total; size_class_count] = [Total {}; size_class_count] }
 
 // The table is made in full here, so that counting a block doesn't have to allocate.
 internal fn Report.new(live: Total, highest_owner: Owner) -> Report {
-  claim result.live == live, result.broken_headers.is_empty(), result.row_count() > highest_owner
+  claim result.live == live,
+    result.broken_headers.is_empty(),
+    result.row_count() == highest_owner + 1
   claim result.counted_blocks().is_empty(), result.is_tallied()
 
   Report { live, rows: List.filled(Int(highest_owner) + 1, Row {}) }

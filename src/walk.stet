@@ -4,9 +4,12 @@
 // it's freed or resized, whichever comes first. It can't be counted twice, since the cursor never
 // goes back, and whatever takes its place has a newer stamp.
 
+part walk_terms
+
 import ./arena { Arena }
-import ./header { Stamp }
+import ./header { Header, Stamp }
 import ./layout { Extent, Offset }
+import ./ledger { Ledger, is_total_of }
 import ./report { BrokenHeader, Report }
 
 pub type Walk {
@@ -16,21 +19,34 @@ pub type Walk {
   // The highest header when the walk started. Stopping there keeps it from chasing a growing heap.
   last_header: Offset,
   report: Report,
+  first_row_count: ProofOnly<Size>,
+  pub readonly live_at_start: ProofOnly<Ledger>,
+  unread: ProofOnly<Ledger>,  // The part of `live_at_start` whose headers are still to be read.
 }
 
 pub fn Walk.start(arena: Arena) -> Walk {
-  claim result.is_on_boundary(arena)
+  claim result.is_on_boundary(arena), identical(result.live_at_start, arena.ledger)
+  claim if arena.is_sound() { result.is_accurate(arena) }
+  claim result.has_met_no_damage()
 
   Walk {
     first_new_stamp: arena.next_stamp,
     last_header: arena.layout.start_before(arena.layout.capacity),
     report: Report.new(arena.live, arena.highest_owner),
+    live_at_start: proof_only(arena.ledger),
+    first_row_count: proof_only(Int(arena.highest_owner) + 1),
+    unread: proof_only(arena.ledger),
   }
 }
 
 pub fn Walk.is_done(self) -> Bool { @position > @last_header }
 
-pub fn Walk.into_report(take self) -> Report { take @report }
+pub fn Walk.into_report(take self) -> Report {
+  claim if @is_consistent() and @is_done() { is_census_of(result, @live_at_start) }
+  claim if @has_met_no_damage() { result.broken_headers.is_empty() }
+
+  take @report
+}
 
 // Reads at most `budget` headers.
 pub fn Walk.advance(edit self, arena: Arena, budget: Size) {
@@ -38,12 +54,25 @@ pub fn Walk.advance(edit self, arena: Arena, budget: Size) {
   claim @is_on_boundary(arena)
   claim Walk.visit.calls.size <= budget
   claim @is_done() or @position >= old @position + budget
+  claim @continues(old self), @has_listed(old self, arena, old @position, @position)
+  claim if arena.is_sound() and (old self).is_accurate(arena) { @is_accurate(arena) }
 
   for _ in 0..budget {
+    invariant @is_on_boundary(arena), @continues(old self)
+    invariant @has_listed(old self, arena, old @position, @position)
+    invariant if arena.is_sound() and (old self).is_accurate(arena) { @is_accurate(arena) }
+
     if @is_done() { return }
     block = arena.layout.block_at(@position)
+    spec was_accurate = arena.is_sound() and @is_accurate(arena)
     @visit(arena, block)
+    prove if was_accurate { @is_accurate_without(arena, block.start, block.end) }
+    prove if was_accurate {
+      every at, _ in @unread { at >= block.end }
+    }
+
     @position = block.end
+    prove if was_accurate { @is_consistent() }
   }
 }
 
@@ -53,9 +82,22 @@ pub fn Walk.settle(edit self, arena: Arena, run: Extent) {
   proved require @is_on_boundary(arena), arena.layout.is_run(run)
   claim @is_on_boundary(arena)
   claim @position == if run.start <= old @position < run.end { run.end } else { old @position }
+  claim @continues(old self), @has_listed(old self, arena, max(run.start, old @position), run.end)
+  claim if arena.is_sound() and (old self).is_accurate(arena) {
+    @is_accurate_without(arena, run.start, run.end)
+  }
 
   var at = max(run.start, @position)
   while at < run.end {
+    invariant arena.layout.is_boundary(at),
+      @position == old @position,
+      at >= max(run.start, @position)
+    invariant at <= run.end or at == @position
+    invariant @continues(old self), @has_listed(old self, arena, max(run.start, @position), at)
+    invariant if arena.is_sound() and (old self).is_accurate(arena) {
+      @is_accurate_without(arena, run.start, at)
+    }
+
     block = arena.layout.block_at(at)
     @visit(arena, block)
     at = block.end
@@ -64,11 +106,18 @@ pub fn Walk.settle(edit self, arena: Arena, run: Extent) {
   if run.start <= @position < run.end { @position = run.end }
 }
 
-pub spec fn Walk.is_on_boundary(self, arena: Arena) -> Bool {
-  arena.layout.is_boundary(@position) and @last_header < arena.layout.capacity
-}
-
 inline fn Walk.visit(edit self, arena: Arena, block: Extent) {
+  proved require arena.layout.is_block(block)
+  claim @continues(old self), @position == old @position
+  claim @has_listed(old self, arena, block.start, block.end)
+  claim identical(@unread, (old @unread).without(block.start))
+  claim if (old self).is_consistent()
+      and (old @unread).get(block.start) == @older_block(arena, block.start)
+      and not arena.is_forged(block.start) {
+    @is_consistent()
+  }
+
+  @unread = proof_only(@unread.without(block.start))
   header = arena.header_of(block) else {
     is_free = arena.layout.is_free(block.start)
     @report.add_broken(BrokenHeader { at: block.start, span: block.size(), is_free })

@@ -1,0 +1,98 @@
+// The terms in which the claims about a walk are stated.
+
+part of walk
+
+// Whether a report is a true account of these blocks. It has counted each one once, as it was,
+// unless it lists that block's header as broken, and it has counted nothing else.
+pub spec fn is_census_of(report: Report, live: Ledger) -> Bool {
+  is_total_of(report.live, live)
+    and report.is_tallied()
+    and (every at, header in report.counted_blocks() { live.get(at) == header })
+    and every at, _ in live {
+      report.counted_blocks().has(at) or lists_as_broken(report, at)
+    }
+}
+
+spec fn lists_as_broken(report: Report, at: Offset) -> Bool {
+  any header in report.broken_headers { header.at == at and not header.is_free }
+}
+
+pub spec fn Walk.is_on_boundary(self, arena: Arena) -> Bool {
+  arena.layout.is_boundary(@position) and @last_header < arena.layout.capacity
+}
+
+// Whether each block that was live at the start is just one of unread, counted and broken.
+pub spec fn Walk.is_consistent(self) -> Bool {
+  counted = @report.counted_blocks()
+  is_total_of(@report.live, @live_at_start)
+    and @report.is_tallied()
+    and (every at, header in counted { @live_at_start.get(at) == header and not @unread.has(at) })
+    and (every at, header in @unread {
+      @live_at_start.get(at) == header and @position <= at <= @last_header
+    })
+    and (every at, _ in @live_at_start {
+      @unread.has(at) or counted.has(at) or lists_as_broken(@report, at)
+    })
+    // The table has had room for every owner from the start, so it has never grown.
+    and @report.row_count() == @first_row_count
+    and every _, header in @live_at_start { header.owner < @first_row_count }
+}
+
+// The live block here, if it's older than the walk.
+spec fn Walk.older_block(self, arena: Arena, at: Offset) -> Header? {
+  header = try arena.ledger.get(at)
+  if header.stamp < @first_new_stamp { header } else { none }
+}
+
+// Whether the walk is consistent, and its unread blocks are just the older ones ahead of it.
+pub spec fn Walk.is_accurate(self, arena: Arena) -> Bool { @is_accurate_without(arena, 0, 0) }
+
+// The same, for a walk that has already read the blocks from `start` up to `end`.
+pub spec fn Walk.is_accurate_without(self, arena: Arena, start: Int, end: Int) -> Bool {
+  @is_consistent() and @first_new_stamp <= arena.next_stamp and every at: Offset {
+    @unread.get(at)
+      == if at < @position or start <= at < end { none } else { @older_block(arena, at) }
+  }
+}
+
+// Whether this is the same walk as an earlier one, and is at least as near to its end.
+pub spec fn Walk.continues(self, earlier: Walk) -> Bool {
+  identical(@live_at_start, earlier.live_at_start)
+    and @position >= earlier.position
+    and @last_header == earlier.last_header
+    and @first_new_stamp == earlier.first_new_stamp
+    and @first_row_count == earlier.first_row_count
+}
+
+pub spec fn Walk.has_met_no_damage(self) -> Bool { @report.broken_headers.is_empty() }
+
+// Whether its list of broken headers has gained just those from `start` up to `end`.
+pub spec fn Walk.has_listed(self, earlier: Walk, arena: Arena, start: Int, end: Int) -> Bool {
+  (listed, before) = (@report.broken_headers, earlier.report.broken_headers)
+  (every header in before { listed.has(header) })
+    and (every header in listed {
+      before.has(header)
+        or (start <= header.at < end
+          and arena.is_broken(header.at)
+          and header.span == arena.layout.end_of(header.at) - header.at
+          and header.is_free == arena.layout.starts_gap(header.at))
+    })
+    and every at: Offset {
+      if start <= at < end and arena.is_broken(at) {
+        any header in listed { header.at == at }
+      }
+    }
+}
+
+pub proof fn counted_all(report: Report, live: Ledger) {
+  require is_census_of(report, live), report.broken_headers.is_empty()
+  claim is_permutation(report.counted_blocks().entry_list(), live.entry_list())
+
+  prove report.counted_blocks() == live
+}
+
+// Once a walk has read a run of blocks, they can be replaced.
+pub proof fn stays_accurate(walk: Walk, before: Arena, after: Arena, run: Extent) {
+  require after.has_renewed(before, run)
+  claim if walk.is_accurate_without(before, run.start, run.end) { walk.is_accurate(after) }
+}
