@@ -120,6 +120,13 @@ pub fn Heap.resize(edit self, block: Block, size: Size) -> Block fails BadBlock 
   spec from = block.header_start()
   spec others = was.ledger.without(from)
   claim if fails { identical(self, old self) }
+  claim if succeeds {
+    was.after_resize(block, size) is some(alone)
+      and identical(alone.0, @arena)
+      and alone.1 == result
+  }
+
+  claim if fails { was.after_resize(block, size) is none }
   claim if fails OutOfMemory(_) { has_no_room(others, was.memory.size, size) }
   claim if succeeds {
     is_resized_to(was.ledger, was.memory.size, from, result.header_start(), size)

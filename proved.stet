@@ -81,7 +81,6 @@ pub fn allocate_in_both(edit a: Heap, edit b: Heap, size: Size, owner: Owner) ->
 pub fn resize_in_both(edit a: Heap, edit b: Heap, block: Block, size: Size) -> (Block?, Block?) {
   claim if (old a).has_same_blocks(old b) { result.0 == result.1 and a.has_same_blocks(b) }
 
-  proof unfold Heap.resize
   (some(a.resize(block, size)) catch _ { none }, some(b.resize(block, size)) catch _ { none })
 }
 

@@ -110,3 +110,14 @@ pub spec fn Arena.has_renewed(self, earlier: Arena, run: Extent) -> Bool {
     }
   }
 }
+
+// What a resize makes of an arena when there's no census to warn. Only claims call this.
+pub fn Arena.after_resize(self, block: Block, size: Size) -> (Arena, Block)? {
+  proved require @layout.has_merged_gaps()
+
+  found = @locate(block) catch _ { return none }
+  plan = @plan_resize(found, size) catch _ { return none }
+  var after = copy self
+  resized = after.resize(found, plan, size)
+  (after, resized)
+}
