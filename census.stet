@@ -5,7 +5,7 @@ pub module
 
 import ./src/arena { Arena }
 import ./src/header
-import ./src/layout { Extent, alignment }
+import ./src/layout { Extent, alignment, counts_a_block, counts_a_merge }
 import ./src/ledger { has_no_room, is_first_fit, is_resized_to }
 import ./src/report
 import ./src/walk { Walk, is_census_of, stays_accurate }
@@ -91,8 +91,10 @@ pub fn Heap.allocate(edit self, size: Size, owner: Owner) -> Block fails OutOfMe
 
   claim if succeeds { @arena.has_added(was, was.ledger, result, size, owner) }
   claim @arena.keeps_bytes(was, was.ledger)
+  claim header.Header.read.calls.size <= old @censuses.size
 
   gap = @arena.find_gap(size)
+  proof counts_a_block(was.layout, gap)
   @settle(gap)
   @arena.place(gap, size, owner)
 }
@@ -105,9 +107,11 @@ pub fn Heap.free(edit self, block: Block) fails BadBlock {
   claim if was.is_sound() { succeeds == was.accepts(block) }
   claim if was.is_sound() and succeeds { @arena.has_retired(block) }
   claim @arena.keeps_bytes(was, others)
+  claim header.Header.read.calls.size <= 1 + 3 * old @censuses.size
 
   found = @arena.locate(block)
   merged = @arena.layout.with_free_neighbors(found.extent)
+  proof counts_a_merge(was.layout, found.extent, merged)
   @settle(merged)
   @arena.release(found, merged)
 }
@@ -141,9 +145,12 @@ pub fn Heap.resize(edit self, block: Block, size: Size) -> Block fails BadBlock 
   }
 
   claim @arena.keeps_bytes(was, others)
+  claim header.Header.read.calls.size <= 1 + 4 * old @censuses.size
 
   found = @arena.locate(block)
   plan = @arena.plan_resize(found, size)
+  proof counts_a_merge(was.layout, found.extent, plan.vacated)
+  proof if plan.gap != plan.vacated { counts_a_block(was.layout, plan.gap) }
   if plan.gap != plan.vacated { @settle(plan.gap) }
   prove if (old self).is_accurate() { @is_accurate() }
   @settle(plan.vacated)
@@ -171,6 +178,7 @@ pub fn Heap.memory(self) -> edit [u8] { @arena.bytes_in(0, @arena.memory.size) }
 // Starts a census of the blocks that are live now. Any number can run at once, but each one adds a
 // little to every allocation, resize and free until it has finished or been canceled.
 pub fn Heap.start_census(edit self) -> Cursor {
+  claim header.Header.read never called
   claim @has_same_blocks(old self), (old self).walk_of(result) is none
   claim @walk_of(result) is some(walk) and identical(walk.live_at_start, @arena.ledger)
 
@@ -183,6 +191,7 @@ pub fn Heap.start_census(edit self) -> Cursor {
 // Reads at most `budget` headers. If that finishes the census, it returns the report.
 pub fn Heap.advance(edit self, cursor: Cursor, budget: Size) -> Report? fails CensusEnded {
   claim @has_same_blocks(old self)
+  claim header.Header.read.calls.size <= budget
   claim Walk.advance.calls.size <= 1
   claim before Walk.advance(_, _, given) { given == budget }
   claim if succeeds { Walk.advance called }
@@ -229,9 +238,16 @@ inline fn Heap.settle(edit self, run: Extent) {
   claim identical(@arena, old @arena) and @censuses.size == old @censuses.size
   claim every census in @censuses { not run.surrounds(census.walk.position) }
   claim @censuses_started == old @censuses_started
+  spec run_blocks = (old @arena).layout.blocks_between(run.start, run.end)
+  claim header.Header.read.calls.size <= old @censuses.size * run_blocks
   claim every index, census in @censuses { census.has_settled((old @censuses)[index], @arena, run) }
 
-  for edit census in @censuses { census.walk.settle(@arena, run) }
+  for _index, edit census in @censuses {
+    invariant header.Header.read.calls.size <= _index * run_blocks
+
+    prove (_index + 1) * run_blocks <= old @censuses.size * run_blocks
+    census.walk.settle(@arena, run)
+  }
 }
 
 // Whether two heaps are the same down to the last byte, apart from their censuses.

@@ -79,6 +79,7 @@ pub fn Arena.bytes_in(self, start: Size, end: Size) -> edit [u8] { @memory[start
 // Returns none if the block's header is broken: its checksum is wrong, or the layout disagrees.
 pub inline fn Arena.header_of(self, block: Extent) -> Header? {
   claim if @layout.is_block(block) { result == @believed(block.start) }
+  claim Header.read.calls.size <= 1
 
   proof unfold stored_at(@memory, block.start)
   header = try Header.read(@memory, block.start)

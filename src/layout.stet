@@ -63,6 +63,17 @@ pub spec fn Layout.is_run(self, run: Extent) -> Bool {
   @is_boundary(run.start) and @is_boundary(run.end)
 }
 
+// The number of blocks that start from `start` up to `end`.
+pub spec fn Layout.blocks_between(self, start: Int, end: Int) -> Int {
+  opaque
+
+  decreases end - start
+  claim result >= 0
+
+  if start >= end { return 0 }
+  (if @is_boundary(start) { 1 } else { 0 }) + @blocks_between(start + 1, end)
+}
+
 // Whether the bitmaps cut the heap into blocks, and the pages' links and the tree agree with them.
 pub spec fn Layout.is_valid(self) -> Bool { @is_bounded() and @is_linked() and @is_indexed() }
 

@@ -8,7 +8,7 @@ part walk_terms
 
 import ./arena { Arena }
 import ./header { Header, Stamp }
-import ./layout { Extent, Offset }
+import ./layout { Extent, Offset, fewer_blocks_later, one_block_less }
 import ./ledger { Ledger, is_total_of }
 import ./report { BrokenHeader, Report }
 
@@ -52,7 +52,7 @@ pub fn Walk.into_report(take self) -> Report {
 pub fn Walk.advance(edit self, arena: Arena, budget: Size) {
   proved require @is_on_boundary(arena)
   claim @is_on_boundary(arena)
-  claim Walk.visit.calls.size <= budget
+  claim Header.read.calls.size <= budget
   claim @is_done() or @position >= old @position + budget
   claim @continues(old self), @has_listed(old self, arena, old @position, @position)
   claim if arena.is_sound() and (old self).is_accurate(arena) { @is_accurate(arena) }
@@ -82,13 +82,17 @@ pub fn Walk.settle(edit self, arena: Arena, run: Extent) {
   proved require @is_on_boundary(arena), arena.layout.is_run(run)
   claim @is_on_boundary(arena)
   claim @position == if run.start <= old @position < run.end { run.end } else { old @position }
+  claim Header.read.calls.size <= arena.layout.blocks_between(run.start, run.end)
   claim @continues(old self), @has_listed(old self, arena, max(run.start, old @position), run.end)
   claim if arena.is_sound() and (old self).is_accurate(arena) {
     @is_accurate_without(arena, run.start, run.end)
   }
 
   var at = max(run.start, @position)
+  proof fewer_blocks_later(arena.layout, run.start, at, run.end)
   while at < run.end {
+    invariant Header.read.calls.size + arena.layout.blocks_between(at, run.end)
+      <= arena.layout.blocks_between(run.start, run.end)
     invariant arena.layout.is_boundary(at),
       @position == old @position,
       at >= max(run.start, @position)
@@ -98,6 +102,7 @@ pub fn Walk.settle(edit self, arena: Arena, run: Extent) {
       @is_accurate_without(arena, run.start, at)
     }
 
+    proof one_block_less(arena.layout, at, run.end)
     block = arena.layout.block_at(at)
     @visit(arena, block)
     at = block.end
@@ -109,6 +114,7 @@ pub fn Walk.settle(edit self, arena: Arena, run: Extent) {
 inline fn Walk.visit(edit self, arena: Arena, block: Extent) {
   proved require arena.layout.is_block(block)
   claim @continues(old self), @position == old @position
+  claim Header.read.calls.size <= 1
   claim @has_listed(old self, arena, block.start, block.end)
   claim identical(@unread, (old @unread).without(block.start))
   claim if (old self).is_consistent()

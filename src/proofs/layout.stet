@@ -306,3 +306,42 @@ proof fn vacated(before: Layout, after: Layout, block: Extent, merged: Extent) {
   prove after.has_gap_of(merged.start / page_size, merged.size())
   unfold after.is_linked()
 }
+
+pub proof fn fewer_blocks_later(layout: Layout, start: Int, later: Int, end: Int) {
+  require start <= later
+  decreases later - start
+  claim layout.blocks_between(later, end) <= layout.blocks_between(start, end)
+  claim if every at in start..later { not layout.is_boundary(at) } {
+    layout.blocks_between(later, end) == layout.blocks_between(start, end)
+  }
+
+  unfold layout.blocks_between(start, end)
+  unfold layout.blocks_between(later, end)
+  if start < later { fewer_blocks_later(layout, start + 1, later, end) }
+}
+
+pub proof fn one_block_less(layout: Layout, start: Int, end: Int) {
+  require layout.is_boundary(start), start < end
+  claim layout.blocks_between(start, end) == 1 + layout.blocks_between(layout.end_of(start), end)
+
+  unfold layout.blocks_between(start, end)
+  fewer_blocks_later(layout, start + 1, layout.end_of(start), end)
+}
+
+pub proof fn counts_a_block(layout: Layout, block: Extent) {
+  require layout.is_block(block)
+  claim layout.blocks_between(block.start, block.end) == 1
+
+  one_block_less(layout, block.start, block.end)
+  unfold layout.blocks_between(block.end, block.end)
+}
+
+pub proof fn counts_a_merge(layout: Layout, block: Extent, merged: Extent) {
+  require layout.is_valid(), layout.can_merge(block, merged)
+  claim layout.blocks_between(merged.start, merged.end) <= 3
+
+  if merged.start < block.start { one_block_less(layout, merged.start, merged.end) }
+  one_block_less(layout, block.start, merged.end)
+  if block.end < merged.end { one_block_less(layout, block.end, merged.end) }
+  unfold layout.blocks_between(merged.end, merged.end)
+}
