@@ -3,7 +3,7 @@
 
 pub module
 
-import ./src/arena { Arena }
+import ./src/arena { Arena, take_stamp }
 import ./src/header
 import ./src/layout { Extent, alignment, counts_a_block, counts_a_merge }
 import ./src/ledger { has_no_room, is_first_fit, is_resized_to }
@@ -76,6 +76,8 @@ pub unique type Heap {
 pub fn Heap.new(capacity: Capacity) -> Heap {
   claim result.arena.ledger.is_empty(), result.arena.memory.size == capacity / 16 * 16
   claim result.is_accurate(), result.is_undamaged()
+  claim never panics
+  claim terminates
 
   Heap { arena: Arena.new(capacity.round_down(alignment)) }
 }
@@ -92,6 +94,8 @@ pub fn Heap.allocate(edit self, size: Size, owner: Owner) -> Block fails OutOfMe
   claim if succeeds { @arena.has_added(was, was.ledger, result, size, owner) }
   claim @arena.keeps_bytes(was, was.ledger)
   claim header.Header.read.calls.size <= old @censuses.size
+  claim never panics except [take_stamp, Total.plus]
+  claim terminates
 
   gap = @arena.find_gap(size)
   proof counts_a_block(was.layout, gap)
@@ -108,6 +112,8 @@ pub fn Heap.free(edit self, block: Block) fails BadBlock {
   claim if was.is_sound() and succeeds { @arena.has_retired(block) }
   claim @arena.keeps_bytes(was, others)
   claim header.Header.read.calls.size <= 1 + 3 * old @censuses.size
+  claim never panics except [Total.plus, Total.minus]
+  claim terminates
 
   found = @arena.locate(block)
   merged = @arena.layout.with_free_neighbors(found.extent)
@@ -146,6 +152,8 @@ pub fn Heap.resize(edit self, block: Block, size: Size) -> Block fails BadBlock 
 
   claim @arena.keeps_bytes(was, others)
   claim header.Header.read.calls.size <= 1 + 4 * old @censuses.size
+  claim never panics except [take_stamp, Total.plus, Total.minus]
+  claim terminates
 
   found = @arena.locate(block)
   plan = @arena.plan_resize(found, size)
@@ -192,6 +200,8 @@ pub fn Heap.start_census(edit self) -> Cursor {
 pub fn Heap.advance(edit self, cursor: Cursor, budget: Size) -> Report? fails CensusEnded {
   claim @has_same_blocks(old self)
   claim header.Header.read.calls.size <= budget
+  claim never panics except [Total.plus]
+  claim terminates
   claim Walk.advance.calls.size <= 1
   claim before Walk.advance(_, _, given) { given == budget }
   claim if succeeds { Walk.advance called }

@@ -13,6 +13,8 @@ pub fn read_block(heap: Heap, block: Block) -> List<u8> {
       and result == heap.arena.memory[block.header_start() + 16..][..header.size]
   }
 
+  claim never panics
+
   copy heap.bytes(block)
 }
 

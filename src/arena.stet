@@ -116,10 +116,12 @@ pub inline fn Arena.find_gap(self, size: Size) -> Extent fails OutOfMemory {
 // Puts a new block at the start of a free one.
 pub inline fn Arena.place(edit self, gap: Extent, size: Size, owner: Owner) -> Block {
   proved require @layout.is_gap(gap), @layout.has_merged_gaps_except(gap.start)
+  proved require span_of(size) <= gap.size()
   claim @layout.is_same_outside(old @layout, gap), @layout.is_boundary(gap.start)
   claim @layout.has_merged_gaps(), result.start == gap.start
   claim @has_added(old self, old @ledger, result, size, owner), @has_no_new_damage(old self)
   claim @keeps_bytes(old self, old @ledger), @keeps_contents(old self, gap.start, gap.start, size)
+  claim never panics except [take_stamp, Total.plus]
 
   span = span_of(size)
   @layout.occupy(gap, span)
@@ -128,8 +130,7 @@ pub inline fn Arena.place(edit self, gap: Extent, size: Size, owner: Owner) -> B
   }
 
   spec halfway = @memory
-  stamp = @next_stamp
-  @next_stamp += 1
+  stamp = take_stamp(edit @next_stamp)
   @highest_owner = max(@highest_owner, owner)
   @live = @live.plus(Total { blocks: 1, bytes: size })
   header = Header { stamp, owner, size: u32(size) }
@@ -151,6 +152,7 @@ pub inline fn Arena.release(edit self, block: Located, merged: Extent) {
   claim @next_stamp == old @next_stamp
   claim @has_no_new_damage(old self), @keeps_bytes(old self, @ledger)
   claim @keeps_contents(old self, block.extent.start, block.extent.start, block.header.size)
+  claim never panics except [Total.minus]
 
   @layout.vacate(block.extent, merged)
   write_free_header(edit @memory, merged)
@@ -193,6 +195,7 @@ pub fn Arena.resize(edit self, block: Located, plan: ResizePlan, size: Size) -> 
   claim @has_no_new_damage(old self), @keeps_bytes(old self, others)
   claim @keeps_contents(old self, block.extent.start, result.start, min(block.header.size, size))
   claim result.start == plan.gap.start
+  claim never panics except [take_stamp, Total.plus, Total.minus]
   claim @layout.has_merged_gaps(), @layout.capacity == old @layout.capacity
   claim every at: Offset {
     if (old @layout).is_boundary(at) and not plan.vacated.surrounds(at) { @layout.is_boundary(at) }
@@ -210,6 +213,11 @@ pub fn Arena.resize(edit self, block: Located, plan: ResizePlan, size: Size) -> 
   }
 
   @place(plan.gap, size, block.header.owner)
+}
+
+pub inline fn take_stamp(edit next: Stamp) -> Stamp {
+  next = Stamp.of(next + 1) else panic("the heap has used up its stamps")
+  next - 1
 }
 
 inline fn write_free_header(edit memory: [u8], gap: Extent) {

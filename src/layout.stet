@@ -156,10 +156,11 @@ pub fn Layout.is_free(self, start: Offset) -> Bool {
 
 // Returns the block that starts at `start`.
 pub inline fn Layout.block_at(self, start: Offset) -> Extent {
-  claim result.start == start
-  claim if @is_bounded() and @is_linked() and @starts_block(start) { @is_block(result) }
+  proved require @is_bounded(), @is_linked(), @starts_block(start)
+  claim result.start == start, @is_block(result)
+  claim never panics
 
-  proof if @is_bounded() and @is_linked() and @starts_block(start) { finds_end(self, start) }
+  proof finds_end(self, start)
   page = @pages[page_of(start)]
   later = (page.starts >> slot_of(start)) >> 1
   end = if later == 0 { page.last_end } else { start + (later.trailing_zeros() + 1) * alignment }
@@ -206,6 +207,7 @@ pub inline fn Layout.first_fit(self, size: Int) -> Extent? {
   proved require @is_valid()
   claim if result is some(gap) { @is_gap(gap) and gap.size() >= size }
   claim @has_no_room_below(result?.start else @capacity, size)
+  claim never panics
 
   page = try @largest_free.first_at_least(try u32.of(size))
   var candidates = @pages[page].free_starts
@@ -220,6 +222,8 @@ pub inline fn Layout.first_fit(self, size: Int) -> Extent? {
     spec reached = gap.start + alignment
   }
 
+  proof no_gap_is_left(self, page, reached)
+  prove @has_gap_of(page, @largest_free.number(page))
   panic("a page has the free block that the tree says it has")
 }
 
@@ -228,6 +232,7 @@ pub inline fn Layout.occupy(edit self, gap: Extent, size: Int) {
   require 0 < size <= gap.size()
   proved require @is_valid(), @is_gap(gap), size % alignment == 0
   claim @is_valid(), @is_same_outside(old self, gap)
+  claim never panics
   claim @is_boundary(gap.start), not @starts_gap(gap.start), @end_of(gap.start) == gap.start + size
   claim if size < gap.size() {
     @starts_gap(gap.start + size) and @end_of(gap.start + size) == gap.end
@@ -249,6 +254,7 @@ pub inline fn Layout.vacate(edit self, block: Extent, merged: Extent) {
   require merged.start <= block.start, block.end <= merged.end
   proved require @is_valid(), @can_merge(block, merged), not @starts_gap(block.start)
   claim @is_valid(), @is_same_outside(old self, merged), @is_gap(merged)
+  claim never panics
 
   if merged.start < block.start { @unmark(block.start) }
   @mark_free(merged)
@@ -272,7 +278,8 @@ inline fn Layout.mark_live(edit self, start: Offset) {
 }
 
 inline fn Layout.mark_free(edit self, block: Extent) {
-  proved require is_slot(block.start)
+  proved require is_slot(block.start), page_of(block.end) < @pages.size <= @largest_free.size()
+  claim never panics
   claim @is_relinked(old self, block), @is_raised(old self, block.start, block.size())
   claim every at: Offset {
     @is_boundary(at) == ((old self).is_boundary(at) or at == block.start)
@@ -291,6 +298,8 @@ inline fn Layout.mark_free(edit self, block: Extent) {
 
 inline fn Layout.unmark(edit self, start: Offset) {
   require start % alignment == 0
+  proved require page_of(start) < @pages.size
+  claim never panics
   claim @has_same_links(old self), identical(@largest_free, old @largest_free)
   claim every at: Offset {
     @is_boundary(at) == ((old self).is_boundary(at) and at != start)
@@ -321,7 +330,9 @@ inline fn Layout.link(edit self, block: Extent) {
 inline fn Layout.note_shrunk(edit self, former_gap: Extent) {
   proved require @is_bounded(), @is_linked(), @covers_gaps()
   proved require @is_backed_except(former_gap.start, former_gap.size())
+  proved require former_gap.start < @capacity
   claim @is_valid(), identical(@pages, old @pages), @capacity == old @capacity
+  claim never panics
 
   page = page_of(former_gap.start)
   if former_gap.size() < @largest_free.get(page) { return }
@@ -342,6 +353,7 @@ inline fn Layout.note_shrunk(edit self, former_gap: Extent) {
     gaps &= gaps - 1
   }
 
+  prove largest <= @largest_free.number(page)
   @largest_free.lower(page, u32(largest))
 }
 

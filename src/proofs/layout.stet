@@ -236,6 +236,15 @@ proof fn takes_lowest_gap(layout: Layout, bits: u64, page: Int, from: Int) {
   }
 }
 
+proof fn no_gap_is_left(layout: Layout, page: Int, from: Int) {
+  require layout.are_gaps_from(0, page, from)
+  claim every at: Offset {
+    if from <= at < (page + 1) * page_size { not layout.starts_gap(at) }
+  } by {
+    unfold has_free_bit(layout.pages, at)
+  }
+}
+
 // A change within a run of whole blocks leaves the other blocks and their links alone.
 proof fn rest_is_kept(before: Layout, after: Layout, run: Extent) {
   require before.is_bounded(), before.is_linked(), after.has_same_links_outside(before, run)
