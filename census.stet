@@ -3,10 +3,10 @@
 
 pub module
 
-import ./src/arena { Arena, take_stamp }
+import ./src/arena { Arena, boundary_is_real, take_stamp }
 import ./src/header
 import ./src/layout { Extent, alignment, counts_a_block, counts_a_merge }
-import ./src/ledger { has_no_room, is_first_fit, is_resized_to }
+import ./src/ledger { has_no_room, is_between_blocks, is_first_fit, is_in_class, is_resized_to }
 import ./src/report
 import ./src/walk { Walk, is_census_of, stays_accurate }
 
@@ -23,7 +23,11 @@ pub type SizeClass = report.SizeClass
 pub const size_class_count = report.size_class_count
 
 // Returns the class that a report puts a block of this size in.
-pub fn size_class(size: u32) -> SizeClass { report.size_class(size) }
+pub fn size_class(size: u32) -> SizeClass {
+  claim is_in_class(size, result)
+
+  report.size_class(size)
+}
 
 // A heap needs room for one header, and its offsets have 32 bits.
 pub type Capacity = Int where 16 <= it < 1 << 32
@@ -235,7 +239,12 @@ pub fn Heap.cancel_census(edit self, cursor: Cursor) fails CensusEnded {
 
 // Returns where a census has got to: the offset of a header, or the end of the heap.
 pub fn Heap.position(self, cursor: Cursor) -> Offset fails CensusEnded {
-  @censuses[@index_of(cursor)].walk.position
+  claim if succeeds { @walk_of(cursor)?.position == result } else { @walk_of(cursor) is none }
+  claim if succeeds { is_between_blocks(@arena.ledger, @arena.memory.size, result) }
+
+  position = @censuses[@index_of(cursor)].walk.position
+  proof boundary_is_real(@arena, position)
+  position
 }
 
 fn Heap.index_of(self, cursor: Cursor) -> Size fails CensusEnded {

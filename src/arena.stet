@@ -11,7 +11,8 @@ import ./header {
 }
 import ./layout { Extent, Layout, Offset }
 import ./ledger {
-  Ledger, end_of_block, has_no_room, has_room, is_first_fit, is_resized_to, is_total_of,
+  Ledger, end_of_block, has_no_room, has_room, is_between_blocks, is_first_fit, is_resized_to,
+  is_total_of,
 }
 import ./report { Total }
 

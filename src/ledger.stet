@@ -39,6 +39,15 @@ pub spec fn is_resized_to(ledger: Ledger, capacity: Int, from: Offset, to: Int, 
   }
 }
 
+// Whether a place is an end of the heap or of a live block, and isn't inside one. Every other place
+// is inside a live block or a gap.
+pub spec fn is_between_blocks(ledger: Ledger, capacity: Int, at: Int) -> Bool {
+  (every start, header in ledger { at <= start or end_of_block(start, header.size) <= at })
+    and (at == 0
+      or at == capacity
+      or any start, header in ledger { at == start or at == end_of_block(start, header.size) })
+}
+
 pub spec fn is_total_of(total: Total, ledger: Ledger) -> Bool {
   total.blocks == ledger.size()
     and total.bytes == ledger.entry_list().sum(entry => entry.value.size)

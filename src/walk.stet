@@ -27,7 +27,7 @@ pub type Walk {
 pub fn Walk.start(arena: Arena) -> Walk {
   claim result.is_on_boundary(arena), identical(result.live_at_start, arena.ledger)
   claim if arena.is_sound() { result.is_accurate(arena) }
-  claim result.has_met_no_damage()
+  claim result.has_met_no_damage(), result.covers(arena)
 
   Walk {
     first_new_stamp: arena.next_stamp,
@@ -43,7 +43,7 @@ pub fn Walk.is_done(self) -> Bool { @position > @last_header }
 
 pub fn Walk.into_report(take self) -> Report {
   claim if @is_consistent() and @is_done() { is_census_of(result, @live_at_start) }
-  claim if @has_met_no_damage() { result.broken_headers.is_empty() }
+  claim result.broken_headers == @broken_headers()
 
   take @report
 }

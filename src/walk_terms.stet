@@ -64,7 +64,15 @@ pub spec fn Walk.continues(self, earlier: Walk) -> Bool {
     and @first_row_count == earlier.first_row_count
 }
 
-pub spec fn Walk.has_met_no_damage(self) -> Bool { @report.broken_headers.is_empty() }
+// Whether every header in the arena is between the cursor and where the walk will stop.
+pub spec fn Walk.covers(self, arena: Arena) -> Bool {
+  every at: Offset {
+    if arena.layout.starts_block(at) { @position <= at <= @last_header }
+  }
+}
+
+pub spec fn Walk.broken_headers(self) -> [BrokenHeader] { @report.broken_headers }
+pub spec fn Walk.has_met_no_damage(self) -> Bool { @broken_headers().is_empty() }
 
 // Whether its list of broken headers has gained just those from `start` up to `end`.
 pub spec fn Walk.has_listed(self, earlier: Walk, arena: Arena, start: Int, end: Int) -> Bool {

@@ -100,3 +100,15 @@ pub proof fn contents_are_no_header(before: Arena, after: Arena, block: Extent) 
 
   other_headers_are_kept(after.memory, before.memory, block.start + header_size, block.end)
 }
+
+// No bit is left inside a merged block, since a boundary always has a live block on one side.
+pub proof fn boundary_is_real(arena: Arena, at: Offset) {
+  require arena.layout.has_merged_gaps(), arena.layout.is_boundary(at)
+  claim is_between_blocks(arena.ledger, arena.memory.size, at)
+
+  if 0 < at < arena.memory.size {
+    previous = arena.layout.start_of(at - 1)
+    prove arena.layout.end_of(previous) == at
+    prove arena.ledger.has(previous) or arena.ledger.has(at)
+  }
+}
