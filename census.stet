@@ -264,7 +264,6 @@ inline fn Heap.settle(edit self, run: Extent) {
   for _index, edit census in @censuses {
     invariant header.Header.read.calls.size <= _index * run_blocks
 
-    prove (_index + 1) * run_blocks <= old @censuses.size * run_blocks
     census.walk.settle(@arena, run)
   }
 }

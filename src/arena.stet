@@ -110,7 +110,6 @@ pub inline fn Arena.find_gap(self, size: Size) -> Extent fails OutOfMemory {
 
   gap = @layout.first_fit(span_of(size))
   proof no_room_below(self, gap?.start else @layout.capacity, size)
-  proof if gap is some(found) { run_has_room(self, @ledger, found, size) }
   gap else fail OutOfMemory { size }
 }
 

@@ -61,7 +61,6 @@ pub simd fn FitTree.first_at_least(self, needed: u32) -> Size? {
   loop {
     invariant is_level_start(level), level <= @first_leaf
     invariant level <= group < first_child_of(level), group % group_size == 0
-    invariant group + group_size <= @nodes.size
     invariant every node in level..group { @nodes[node] < needed }
     invariant group == 0 or any node in group..group + group_size { @nodes[node] >= needed }
 

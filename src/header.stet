@@ -47,7 +47,6 @@ pub inline fn Header.write(self, edit memory: [u8], at: Offset) {
     memory.load_le32(at + 12) == checksum(at, low, high, @size)
   prove ((Int(high) << 24) | Int(low >> 8)) == @stamp, u8.wrap(low) == @owner
   prove Header.read(memory, at) == self
-  proof unfold stored_at(memory, at)
 }
 
 // Returns none if the checksum is wrong.

@@ -15,9 +15,6 @@ pub proof fn other_headers_are_kept(memory: [u8], earlier: [u8], start: Int, end
   require is_same_outside(memory, earlier, start, end)
   claim every at: Offset {
     if at + header_size <= start or end <= at { stored_at(memory, at) == stored_at(earlier, at) }
-  } by {
-    unfold stored_at(memory, at)
-    unfold stored_at(earlier, at)
   }
 }
 

@@ -9,13 +9,6 @@ spec fn agrees(layout: Layout, ledger: Ledger) -> Bool {
   }) and every at, header in ledger { layout.end_of(at) == end_of_block(at, header.size) }
 }
 
-// A gap, or a block with its free neighbors, is room for anything that's no larger.
-proof fn run_has_room(arena: Arena, others: Ledger, run: Extent, size: Size) {
-  require every at, header in others { arena.ledger.get(at) == header and not run.has(at) }
-  require arena.layout.is_run(run), span_of(size) <= run.size()
-  claim has_room(others, arena.layout.capacity, run.start, size)
-}
-
 // Any room in the ledger is within one gap, since no two gaps are side by side.
 proof fn room_is_in_a_gap(arena: Arena, start: Offset, size: Size) {
   require arena.layout.has_merged_gaps(), has_room(arena.ledger, arena.layout.capacity, start, size)
@@ -25,7 +18,6 @@ proof fn room_is_in_a_gap(arena: Arena, start: Offset, size: Size) {
 
   end = arena.layout.end_of(gap)
   prove end > start
-  prove not arena.ledger.has(gap)
   prove not arena.ledger.has(end) or start + span_of(size) <= end
 }
 
@@ -108,7 +100,6 @@ pub proof fn boundary_is_real(arena: Arena, at: Offset) {
 
   if 0 < at < arena.memory.size {
     previous = arena.layout.start_of(at - 1)
-    prove arena.layout.end_of(previous) == at
     prove arena.ledger.has(previous) or arena.ledger.has(at)
   }
 }

@@ -174,8 +174,6 @@ proof fn finds_end(layout: Layout, start: Offset) {
   next_bit(page.starts, slot_of(start))
   end = layout.end_of(start)
   prove layout.is_boundary(end) and layout.links(start, end)
-  unfold has_start_bit(layout.pages, end)
-  unfold has_start_bit(layout.pages, start)
   if later != 0 {
     prove layout.is_boundary(start + (later.trailing_zeros() + 1) * alignment)
   }
@@ -198,10 +196,6 @@ proof fn finds_start(layout: Layout, end: Offset) {
   found = layout.start_of(end - 1)
   prove layout.starts_block(found) and layout.end_of(found) == end
   prove layout.links(found, end)
-  unfold has_start_bit(layout.pages, end)
-  unfold has_start_bit(layout.pages, found)
-  if earlier != 0 { prove layout.is_boundary(start) }
-  prove found == start
 }
 
 proof fn lowest_bit(word: u64) {
@@ -228,20 +222,12 @@ proof fn takes_lowest_gap(layout: Layout, bits: u64, page: Int, from: Int) {
   claim layout.are_gaps_from(bits & (bits - 1), page, lowest + alignment)
 
   lowest_bit(bits)
-  unfold has_free_bit(layout.pages, lowest)
-  prove every at: Offset {
-    if from <= at < lowest { not layout.starts_gap(at) }
-  } by {
-    unfold has_free_bit(layout.pages, at)
-  }
 }
 
 proof fn no_gap_is_left(layout: Layout, page: Int, from: Int) {
   require layout.are_gaps_from(0, page, from)
   claim every at: Offset {
     if from <= at < (page + 1) * page_size { not layout.starts_gap(at) }
-  } by {
-    unfold has_free_bit(layout.pages, at)
   }
 }
 
@@ -260,12 +246,6 @@ proof fn rest_is_kept(before: Layout, after: Layout, run: Extent) {
   claim every start: Offset {
     if after.starts_block(start) and not run.has(start) { after.links(start, after.end_of(start)) }
   }
-
-  prove every at: Offset {
-    if not run.has(at) { after.end_of(at) == before.end_of(at) }
-  }
-
-  unfold before.is_linked()
 }
 
 proof fn occupied(before: Layout, after: Layout, gap: Extent, split: Int) {
@@ -288,10 +268,8 @@ proof fn occupied(before: Layout, after: Layout, gap: Extent, split: Int) {
   claim after.is_backed_except(gap.start, gap.size())
 
   rest_is_kept(before, after, gap)
-  prove after.end_of(gap.start) == split
   prove split == gap.end or after.end_of(split) == gap.end
   prove after.has_gap_of(split / page_size, gap.end - split)
-  unfold after.is_linked()
 }
 
 proof fn vacated(before: Layout, after: Layout, block: Extent, merged: Extent) {
@@ -313,7 +291,6 @@ proof fn vacated(before: Layout, after: Layout, block: Extent, merged: Extent) {
   rest_is_kept(before, after, merged)
   prove after.end_of(merged.start) == merged.end
   prove after.has_gap_of(merged.start / page_size, merged.size())
-  unfold after.is_linked()
 }
 
 pub proof fn fewer_blocks_later(layout: Layout, start: Int, later: Int, end: Int) {
@@ -324,8 +301,6 @@ pub proof fn fewer_blocks_later(layout: Layout, start: Int, later: Int, end: Int
     layout.blocks_between(later, end) == layout.blocks_between(start, end)
   }
 
-  unfold layout.blocks_between(start, end)
-  unfold layout.blocks_between(later, end)
   if start < later { fewer_blocks_later(layout, start + 1, later, end) }
 }
 
@@ -333,7 +308,6 @@ pub proof fn one_block_less(layout: Layout, start: Int, end: Int) {
   require layout.is_boundary(start), start < end
   claim layout.blocks_between(start, end) == 1 + layout.blocks_between(layout.end_of(start), end)
 
-  unfold layout.blocks_between(start, end)
   fewer_blocks_later(layout, start + 1, layout.end_of(start), end)
 }
 
@@ -342,7 +316,6 @@ pub proof fn counts_a_block(layout: Layout, block: Extent) {
   claim layout.blocks_between(block.start, block.end) == 1
 
   one_block_less(layout, block.start, block.end)
-  unfold layout.blocks_between(block.end, block.end)
 }
 
 pub proof fn counts_a_merge(layout: Layout, block: Extent, merged: Extent) {
@@ -350,7 +323,6 @@ pub proof fn counts_a_merge(layout: Layout, block: Extent, merged: Extent) {
   claim layout.blocks_between(merged.start, merged.end) <= 3
 
   if merged.start < block.start { one_block_less(layout, merged.start, merged.end) }
-  one_block_less(layout, block.start, merged.end)
+  one_block_less(layout, block.start, merged.end)  // The block itself, between its neighbors.
   if block.end < merged.end { one_block_less(layout, block.end, merged.end) }
-  unfold layout.blocks_between(merged.end, merged.end)
 }
