@@ -49,9 +49,11 @@ pub unique type Heap {
   censuses: List<Census> = [],
   censuses_started: Int = 0,
 }
+  // Free neighbors are always merged.
   claim @arena.layout.has_merged_gaps()
   // No cursor is ever left pointing inside a block.
   claim every census in @censuses { census.walk.is_on_boundary(@arena) }
+  // No two censuses have the same cursor.
   claim every index, census in @censuses {
     census.cursor.number < @censuses_started
       and every earlier in 0..index { @censuses[earlier].cursor != census.cursor }
@@ -134,6 +136,8 @@ pub fn Heap.resize(edit self, block: Block, size: Size) -> Block fails BadBlock 
   spec from = block.header_start()
   spec others = was.ledger.without(from)
   claim if fails { identical(self, old self) }
+
+  // The censuses make no difference to it.
   claim if succeeds {
     was.after_resize(block, size) is some(alone)
       and identical(alone.0, @arena)
@@ -141,11 +145,14 @@ pub fn Heap.resize(edit self, block: Block, size: Size) -> Block fails BadBlock 
   }
 
   claim if fails { was.after_resize(block, size) is none }
+
+  // Where it goes.
   claim if fails OutOfMemory(_) { has_no_room(others, was.memory.size, size) }
   claim if succeeds {
     is_resized_to(was.ledger, was.memory.size, from, result.header_start(), size)
   }
 
+  // Which blocks it takes, and what it keeps.
   claim if was.is_sound() { (fails BadBlock(_)) == not was.accepts(block) }
   claim if was.is_sound() and succeeds {
     was.ledger.get(from) is some(before)
@@ -155,6 +162,8 @@ pub fn Heap.resize(edit self, block: Block, size: Size) -> Block fails BadBlock 
   }
 
   claim @arena.keeps_bytes(was, others)
+
+  // It reads the block's own header. Each census may read that, its two neighbors' and the gap's.
   claim header.Header.read.calls.size <= 1 + 4 * old @censuses.size
   claim never panics except [take_stamp, Total.plus, Total.minus]
   claim terminates
@@ -211,6 +220,8 @@ pub fn Heap.advance(edit self, cursor: Cursor, budget: Size) -> Report? fails Ce
   claim if succeeds { Walk.advance called }
   claim fails == ((old self).walk_of(cursor) is none)
   claim every other: Cursor { other == cursor or @keeps_census(old self, other) }
+
+  // It either finishes with a true report, or gets nearer to the end of the heap.
   claim if succeeds and (old self).walk_of(cursor) is some(was) {
     if result is some(report) {
       @walk_of(cursor) is none

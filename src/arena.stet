@@ -215,6 +215,7 @@ pub fn Arena.resize(edit self, block: Located, plan: ResizePlan, size: Size) -> 
   @place(plan.gap, size, block.header.owner)
 }
 
+// This is a function of its own so that a claim can name its panic.
 pub inline fn take_stamp(edit next: Stamp) -> Stamp {
   next = Stamp.of(next + 1) else panic("the heap has used up its stamps")
   next - 1

@@ -4,7 +4,7 @@
 // it's freed or resized, whichever comes first. It can't be counted twice, since the cursor never
 // goes back, and whatever takes its place has a newer stamp.
 
-part walk_terms
+part walk_terms, proofs/walk
 
 import ./arena { Arena }
 import ./header { Header, Stamp }
@@ -19,6 +19,8 @@ pub type Walk {
   // The highest header when the walk started. Stopping there keeps it from chasing a growing heap.
   last_header: Offset,
   report: Report,
+
+  // The rest is only kept in proofs.
   first_row_count: ProofOnly<Size>,
   pub readonly live_at_start: ProofOnly<Ledger>,
   unread: ProofOnly<Ledger>,  // The part of `live_at_start` whose headers are still to be read.

@@ -1,4 +1,4 @@
-// What makes a layout valid, and why its searches find what they should.
+// What makes a layout valid, why its searches find what they should, and why changes keep it valid.
 
 part of layout
 
