@@ -14,6 +14,9 @@
 4. A census never reads more headers in one call than its budget allows, and it always finishes.
 5. No two live blocks share a byte, and the heap never changes what I stored in mine.
 6. A broken header is reported and never believed, and doesn't stop the rest of the heap or the census.
+7. A `Block` that was freed or resized never names another block, however old the heap is.
+8. Each running census adds at most four header reads to a call, and asks for memory only to list a
+   broken header.
 
 ## Other rules
 - A block takes its size rounded up to 16, plus its header, and its offset is a multiple of 16. A
@@ -30,4 +33,5 @@
 - Free blocks' headers and newer blocks' headers use up a census's budget too.
 - The checksum is against accidents. A forged header passes, and so does an old one that's put back
   in its place, if the block there now has the same span and is live or free as the old one was.
+  It can make a census wrong, and freeing or resizing its block can put `live` wrong for good.
 - The stamps last for 2^56 - 2 allocations and resizes, and the next one panics.

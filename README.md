@@ -79,24 +79,57 @@ larger heaps mostly wait for memory.
 
 ## What's proved
 
+The claims are in census.stet and proved.stet. They compare the heap with a ledger of its live blocks
+(src/ledger.stet), which exists only in the proofs and costs nothing at run time.
+
+These hold whatever is written to the heap's memory:
+
+- **No two live blocks share a byte,** and each is inside the heap. An `allocate`, `resize` or `free`
+  changes no byte of any other live block, and nor does a write through `bytes`.
+- **A block goes in the lowest gap that has room,** and `OutOfMemory` means that none has. A resized
+  block moves only if it doesn't fit where it is. An `allocate`, `resize` or `free` that fails
+  changes nothing.
+- **No cursor is ever left inside a block,** live or free. It's always where a live block starts or
+  ends, or at an end of the heap.
 - **A census never changes where an allocation lands.** Starting, advancing or canceling one changes
   nothing else in the heap. Two heaps that differ only in their censuses return the same block from
   `allocate` or `resize`, both accept or both refuse a `free`, and still differ only in that way.
-- **No split, merge or resize leaves a cursor inside a block:** it's always where the bitmaps say that
-  a block starts, or at the end of the heap. That the place it moves to is such a place is checked
-  at run time on every move.
 - `advance` reads no more headers than its budget. With a budget of one or more, it moves the cursor
-  forward or finishes the census.
-- An `allocate`, `resize` or `free` that fails changes nothing.
+  forward or finishes the census. No call moves a cursor back, or ends another's census.
+- Each running census adds at most one header read to an `allocate`, three to a `free` and four to a
+  `resize`.
+- Each header that a census reads is listed if it's broken, with its true span, and no other is. The
+  heap never breaks a header, and nor does a write through `bytes`.
 - A header reads back as it was written, and damage within any one of its four 32-bit words always
   fails its checksum. Wider damage is missed about one time in four billion, which isn't proved.
+- `new`, `allocate`, `resize`, `free` and `advance` always end. They and `bytes` don't panic, unless
+  the stamps or the host's memory run out, or a total overflows 64 bits. Those are checked at run time.
+
+These hold so long as no header has been *forged,* which means changed through `memory()` into another
+that passes every check. Any number of headers may be broken.
+
+- **A census counts each block that was live at its start exactly once,** with the owner and size that
+  it had then, unless it lists that block's header as broken. It counts nothing else. A report that
+  lists none has exact totals, and in a heap where no header has ever been broken, none is listed.
+- A resize keeps the block's owner, and as many of its bytes as fit.
+- A `Block` is accepted just when it's live and its header isn't broken. Once it's been freed or
+  resized, it's refused for good.
+- A census's table never grows after it starts.
+
+A project that imports the package proves part of this again at its first release, which takes about
+a minute of processor time.
 
 ## What's only tested
 
-- **A census counts each block that was live at its start exactly once, at the size it had then,** and
-  reports the broken headers that it meets.
-- Blocks go in the lowest gap, never overlap and keep their bytes, and a stale `Block` is refused.
+- A census reads every header that it should, when no count depends on it: a free block's broken header
+  is reported before it's overwritten, and no broken header is listed twice.
+- Which of `:stale` and `:broken_header` a caller gets, and the failures' messages.
+- `start_census`, `cancel_census`, `position`, `memory` and a `Report`'s calls don't panic. Their
+  indexes and sums are proved safe or checked at run time.
 
-The tests compare the heap with a plain list of blocks, through random calls, overlapping censuses
-and flipped bits. A script runs a heap of the largest size. Indexes and sums that aren't proved safe
-are checked at run time.
+The tests also compare the heap with a plain list of blocks, through random calls, overlapping censuses
+and flipped bits, and try each of a stamp's 56 bits. Scripts run a heap of the largest size, and one
+that has used 2^24 stamps.
+
+Nothing checks that calls take logarithmic time, or that a running census asks for no memory beyond
+its table and its list of broken headers.
