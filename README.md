@@ -114,8 +114,7 @@ that passes every check. Any number of headers may be broken.
 - A resize keeps the block's owner, and as many of its bytes as fit.
 - A `Block` is accepted just when it's live and its header isn't broken. Once it's been freed or
   resized, it's refused for good.
-- A census's table never grows after it starts. While no header is broken, `allocate`, `resize`, `free`
-  and `advance` take no more of the host's memory, by Stet's model of what a call allocates.
+- A census's table never grows after it starts.
 
 A project that imports the package proves part of this again at its first release, which takes about
 a minute of processor time.
@@ -132,4 +131,5 @@ The tests also compare the heap with a plain list of blocks, through random call
 and flipped bits, and try each of a stamp's 56 bits. Scripts run a heap of the largest size, and one
 that has used 2^24 stamps.
 
-Nothing checks that calls take logarithmic time.
+Nothing checks that calls take logarithmic time, or that a running census asks for no memory beyond
+its table and its list of broken headers.

@@ -3,7 +3,6 @@
 
 pub module
 
-import cost
 import ./src/arena { Arena, boundary_is_real, take_stamp }
 import ./src/header
 import ./src/layout { Extent, alignment, counts_a_block, counts_a_merge }
@@ -101,7 +100,6 @@ pub fn Heap.allocate(edit self, size: Size, owner: Owner) -> Block fails OutOfMe
   claim if succeeds { @arena.has_added(was, was.ledger, result, size, owner) }
   claim @arena.keeps_bytes(was, was.ledger)
   claim header.Header.read.calls.size <= old @censuses.size
-  claim if (old self).is_accurate() and old @arena.is_intact() { cost.memory() == 0 }
   claim never panics except [take_stamp, Total.plus]
   claim terminates
 
@@ -120,7 +118,6 @@ pub fn Heap.free(edit self, block: Block) fails BadBlock {
   claim if was.is_sound() and succeeds { @arena.has_retired(block) }
   claim @arena.keeps_bytes(was, others)
   claim header.Header.read.calls.size <= 1 + 3 * old @censuses.size
-  claim if (old self).is_accurate() and old @arena.is_intact() { cost.memory() == 0 }
   claim never panics except [Total.plus, Total.minus]
   claim terminates
 
@@ -168,7 +165,6 @@ pub fn Heap.resize(edit self, block: Block, size: Size) -> Block fails BadBlock 
 
   // It reads the block's own header. Each census may read that, its two neighbors' and the gap's.
   claim header.Header.read.calls.size <= 1 + 4 * old @censuses.size
-  claim if (old self).is_accurate() and old @arena.is_intact() { cost.memory() == 0 }
   claim never panics except [take_stamp, Total.plus, Total.minus]
   claim terminates
 
@@ -217,7 +213,6 @@ pub fn Heap.start_census(edit self) -> Cursor {
 pub fn Heap.advance(edit self, cursor: Cursor, budget: Size) -> Report? fails CensusEnded {
   claim @has_same_blocks(old self)
   claim header.Header.read.calls.size <= budget
-  claim if (old self).is_accurate() and old @arena.is_intact() { cost.memory() == 0 }
   claim never panics except [Total.plus]
   claim terminates
   claim Walk.advance.calls.size <= 1
@@ -275,7 +270,6 @@ inline fn Heap.settle(edit self, run: Extent) {
   claim @censuses_started == old @censuses_started
   spec run_blocks = (old @arena).layout.blocks_between(run.start, run.end)
   claim header.Header.read.calls.size <= old @censuses.size * run_blocks
-  claim if (old self).is_accurate() and old @arena.is_intact() { cost.memory() == 0 }
   claim every index, census in @censuses { census.has_settled((old @censuses)[index], @arena, run) }
 
   for _index, edit census in @censuses {

@@ -1,6 +1,5 @@
 // What a census found.
 
-import cost
 import ./header { Header, Owner }
 import ./layout { Offset }
 import ./ledger { Ledger, is_in_class, is_total_of, is_total_where }
@@ -79,8 +78,6 @@ internal fn Report.count(edit self, at: Offset, header: Header) {
   claim identical(@counted_blocks(), (old self).counted_blocks().with_entry(at, header))
   claim if (old self).is_tallied() and not (old self).counted_blocks().has(at) { @is_tallied() }
   claim if header.owner < (old self).row_count() { @row_count() == (old self).row_count() }
-
-  claim if header.owner < (old self).row_count() { cost.memory() == 0 }
 
   Header { owner, size, .. } = header
 

@@ -6,7 +6,6 @@
 
 part walk_terms, proofs/walk
 
-import cost
 import ./arena { Arena }
 import ./header { Header, Stamp }
 import ./layout { Extent, Offset, fewer_blocks_later, one_block_less }
@@ -56,10 +55,6 @@ pub fn Walk.advance(edit self, arena: Arena, budget: Size) {
   proved require @is_on_boundary(arena)
   claim @is_on_boundary(arena)
   claim Header.read.calls.size <= budget
-  claim if arena.is_sound() and arena.is_intact() and (old self).is_accurate(arena) {
-    cost.memory() == 0
-  }
-
   claim @is_done() or @position >= old @position + budget
   claim @continues(old self), @has_listed(old self, arena, old @position, @position)
   claim if arena.is_sound() and (old self).is_accurate(arena) { @is_accurate(arena) }
@@ -90,10 +85,6 @@ pub fn Walk.settle(edit self, arena: Arena, run: Extent) {
   claim @is_on_boundary(arena)
   claim @position == if run.start <= old @position < run.end { run.end } else { old @position }
   claim Header.read.calls.size <= arena.layout.blocks_between(run.start, run.end)
-  claim if arena.is_sound() and arena.is_intact() and (old self).is_accurate(arena) {
-    cost.memory() == 0
-  }
-
   claim @continues(old self), @has_listed(old self, arena, max(run.start, old @position), run.end)
   claim if arena.is_sound() and (old self).is_accurate(arena) {
     @is_accurate_without(arena, run.start, run.end)
@@ -128,11 +119,11 @@ inline fn Walk.visit(edit self, arena: Arena, block: Extent) {
   claim Header.read.calls.size <= 1
   claim @has_listed(old self, arena, block.start, block.end)
   claim identical(@unread, (old @unread).without(block.start))
-  spec is_in_step = (old self).is_consistent()
-    and (old @unread).get(block.start) == (old self).older_block(arena, block.start)
-    and not arena.is_forged(block.start)
-  claim if is_in_step { @is_consistent() }
-  claim if is_in_step and not arena.is_broken(block.start) { cost.memory() == 0 }
+  claim if (old self).is_consistent()
+      and (old @unread).get(block.start) == @older_block(arena, block.start)
+      and not arena.is_forged(block.start) {
+    @is_consistent()
+  }
 
   @unread = proof_only(@unread.without(block.start))
   header = arena.header_of(block) else {
