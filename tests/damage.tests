@@ -11,6 +11,15 @@ test "a broken header is reported, and the blocks after it are still counted" {
   expect report.by_owner(1) == Total {} and report.by_owner(2) == Total { blocks: 1, bytes: 12 }
 }
 
+test "a header with three flipped bits is reported, and its block isn't taken for a newer one" {
+  var heap = Heap.new(1024)
+  block = heap.allocate(100, 1)
+  for at in [3, 5, 7] { heap.memory()[at] ^= 0x80 }
+  expect take_census(edit heap).broken_headers
+    == [BrokenHeader { at: 0, span: 128, is_free: false }]
+  expect heap.free(block) fails :broken_header
+}
+
 test "every header is reported when all of memory is wiped" {
   var heap = Heap.new(1024)
   _ = allocate_row(edit heap, 3)
