@@ -22,19 +22,20 @@ test "the bytes are laid out as the comment says" {
   expect memory[..12] == [0xaa, 1, 2, 3, 4, 5, 6, 7, 8, 9, 10, 11]
 }
 
-test "any one or two flipped bits are noticed" {
-  var memory = written(Header { stamp: 12_345, owner: 7, size: 100 }, 0)
-  for first in 0..128 {
-    flip(edit memory, first)
+// Tries each way of flipping up to `count` more bits, all of them below `limit`.
+fn expect_flips_are_noticed(edit memory: [u8], limit: Size, count: Size) {
+  if count == 0 { return }
+  for bit in 0..limit {
+    flip(edit memory, bit)
     expect Header.read(memory, 0) is none
-    for second in 0..first {
-      flip(edit memory, second)
-      expect Header.read(memory, 0) is none
-      flip(edit memory, second)
-    }
-
-    flip(edit memory, first)
+    expect_flips_are_noticed(edit memory, bit, count - 1)
+    flip(edit memory, bit)
   }
+}
+
+test "any one, two or three flipped bits are noticed" {
+  var memory = written(Header { stamp: 12_345, owner: 7, size: 100 }, 0)
+  expect_flips_are_noticed(edit memory, 128, 3)
 }
 
 test "a header that's filled with one byte is noticed" {

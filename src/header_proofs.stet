@@ -36,6 +36,19 @@ pub proof fn damage_is_noticed(sound: [u8], damaged: [u8], at: Offset) {
   one_difference_survives(scramble(a_state ^ a1), a2, scramble(b_state ^ b1), b2)
 }
 
+// So are up to three flipped bits, wherever they are in it.
+pub proof fn flipped_bits_are_noticed(sound: [u8], damaged: [u8], at: Offset) {
+  require at + header_size <= sound.size, damaged.size == sound.size
+  require Header.read(sound, at) is not none
+  require 1 <= [0, 4, 8, 12].sum(word => flips(sound, damaged, at + word).count_ones()) <= 3
+  claim Header.read(damaged, at) is none
+}
+
+// The bits that differ in the word at `at`.
+spec fn flips(sound: [u8], damaged: [u8], at: Int) -> u32 {
+  sound.load_le32(at) ^ damaged.load_le32(at)
+}
+
 proof fn one_difference_survives(a_state: u32, a_word: u32, b_state: u32, b_word: u32) {
   claim if (a_state == b_state) != (a_word == b_word) {
     scramble(a_state ^ a_word) != scramble(b_state ^ b_word)
