@@ -55,6 +55,8 @@ a `:broken_header`, and `CensusEnded` if the census is over.
 ## How it works
 
 Each block has a 16-byte header with its size, its owner, a checksum, and a stamp that gives its age.
+The checksum is a CRC-32C, which random bytes pass about one time in four billion.
+
 A cursor counts the blocks that are older than its census. Just before a call splits, merges or resizes
 blocks, each census reads those that it hasn't reached, and a cursor that's among them moves past them.
 
@@ -100,8 +102,8 @@ These hold whatever is written to the heap's memory:
   `resize`.
 - Each header that a census reads is listed if it's broken, with its true span, and no other is. The
   heap never breaks a header, and nor does a write through `bytes`.
-- A header reads back as it was written, and damage within any one of its four 32-bit words always
-  fails its checksum. Wider damage is missed about one time in four billion, which isn't proved.
+- A header reads back as it was written. It always fails its checksum if one, two or three of its bits
+  flip, or if the damage is all within one of its four 32-bit words.
 - `new`, `allocate`, `resize`, `free` and `advance` always end. They and `bytes` don't panic, unless
   the stamps or the host's memory run out, or a total overflows 64 bits. Those are checked at run time.
 

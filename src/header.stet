@@ -3,10 +3,11 @@
 //   0  the owner in the low 8 bits, and the stamp's low 24 bits above it
 //   4  the stamp's high 32 bits
 //   8  the size
-//  12  a checksum of the other three words and of the header's own offset
+//  12  the CRC-32C of the header's own offset and the other three words
 
-part header_proofs
+part header_proofs, proofs/checksum
 
+import crc
 import ./layout { Offset, alignment }
 
 pub const header_size = 16
@@ -16,9 +17,6 @@ pub type Owner = u8
 // Each allocation or resize takes the next stamp, so a stamp both names a block and gives its age.
 // They'd last 45 years at 50 million a second, and are never reused.
 pub type Stamp = Int where 0 <= it < 1 << 56
-
-// It's odd and a header's offset isn't, so a header that's all zeros never passes its checksum.
-const seed: u32 = 0x85eb_ca6b
 
 // No live block has this stamp.
 pub const free_stamp = 0
@@ -71,11 +69,18 @@ pub spec fn is_same_outside(memory: [u8], earlier: [u8], start: Int, end: Int) -
     and every at in 0..memory.size { start <= at < end or memory[at] == earlier[at] }
 }
 
+// In a CRC this short, a few flipped bits can't cancel out. In a hash they can.
 fn checksum(at: Offset, low: u32, high: u32, size: u32) -> u32 {
-  scramble(scramble(scramble(seed ^ u32(at) ^ low) ^ high) ^ size)
+  crc.crc32c(0, bytes_of(u32(at), low, high, size))
 }
 
-// No two words scramble alike, so a change to any one word always changes the checksum.
-fn scramble(word: u32) -> u32 { fold(word *% 0x9e37_79b1) }
+// The words are stored in pairs, since a CRC that loads 64 bits is slow after narrower stores.
+inline fn bytes_of(a: u32, b: u32, c: u32, d: u32) -> [u8; 16] {
+  claim result.load_le32(0) == a, result.load_le32(4) == b
+  claim result.load_le32(8) == c, result.load_le32(12) == d
 
-fn fold(word: u32) -> u32 { word ^ (word >> 16) }
+  var bytes = [u8(0); 16]
+  bytes.store_le64(0, u64(a) | (u64(b) << 32))
+  bytes.store_le64(8, u64(c) | (u64(d) << 32))
+  bytes
+}
