@@ -48,3 +48,37 @@ test "a header that's copied to another place is noticed" (header: Header) {
   memory.copy_items(0, 32, header_size)
   expect Header.read(memory, 32) is none
 }
+
+// Returns how the checksum is wrong, for each way of flipping up to `count` more bits below
+// `limit`.
+fn mismatches(edit memory: [u8], limit: Size, count: Size) -> List<u32> {
+  expected = checksum(0, memory.load_le32(0), memory.load_le32(4), memory.load_le32(8))
+  var found: List<u32> = [memory.load_le32(12) ^ expected]
+  if count == 0 { return found }
+  for bit in 0..limit {
+    flip(edit memory, bit)
+    found.append(mismatches(edit memory, bit, count - 1))
+    flip(edit memory, bit)
+  }
+
+  found
+}
+
+// The checksum is proved to be linear, so six flips could only cancel out if two sets of three had
+// the same effect, and this one header stands for all.
+test "any six flipped bits, or fewer, are noticed" {
+  var memory = written(Header { stamp: 12_345, owner: 7, size: 100 }, 0)
+  found = mismatches(edit memory, 128, 3)
+  expect found.size == 1 + 128 + 128 * 127 / 2 + 128 * 127 * 126 / 6
+  expect Set.of(found).size == found.size
+}
+
+test "any run of inverted bits is noticed" {
+  for start in 0..128 {
+    var memory = written(Header { stamp: 12_345, owner: 7, size: 100 }, 0)
+    for bit in start..128 {
+      flip(edit memory, bit)
+      expect Header.read(memory, 0) is none
+    }
+  }
+}
