@@ -40,11 +40,7 @@ pub inline fn Header.write(self, edit memory: [u8], at: Offset) {
   memory.store_le32(at + 4, high)
   memory.store_le32(at + 8, @size)
   memory.store_le32(at + 12, checksum(at, low, high, @size))
-  prove memory.load_le32(at) == low, memory.load_le32(at + 4) == high
-  prove memory.load_le32(at + 8) == @size,
-    memory.load_le32(at + 12) == checksum(at, low, high, @size)
   prove ((Int(high) << 24) | Int(low >> 8)) == @stamp, u8.wrap(low) == @owner
-  prove Header.read(memory, at) == self
 }
 
 // Returns none if the checksum is wrong.

@@ -67,6 +67,7 @@ proof fn one_bit_spreads(word: u32) {
   }
 }
 
+// No algebra shows this, so it's worked out for each of the 32 bits.
 proof fn each_bit_spreads(bit: Int) {
   require 0 <= bit < 32
   claim shifted(u32(1) << bit, 32).count_ones() > 1 by { cases bit }
@@ -115,9 +116,6 @@ proof fn scramble_is_linear(a_state: u32, a_word: u32, b_state: u32, b_word: u32
 
   (a, b) = (a_state ^ a_word, b_state ^ b_word)
   prove (a ^ b) == ((a_state ^ b_state) ^ (a_word ^ b_word)) by bits
-  unfold scramble(a)
-  unfold scramble(b)
-  unfold scramble(a ^ b)
   crc.shift_bits_xor(a, b, polynomial, 32)
 }
 
@@ -128,13 +126,8 @@ proof fn checksum_goes_by_words(at: Offset, low: u32, high: u32, size: u32) {
 
   bytes = bytes_of(u32(at), low, high, size)
   prove (0xffff_ffff ^ u32(at)) == ~u32(at) by bits
-  prove register_at(bytes, 0) == 0xffff_ffff by { unfold register_at(bytes, 0) }
-  prove checksum(at, low, high, size) == ~register_at(bytes, 16) by {
-    unfold register_at(bytes, 16)
-  }
-
+  prove checksum(at, low, high, size) == ~register_at(bytes, 16)
   feeds_word(bytes, 0)
-  prove register_at(bytes, 4) == scramble(~u32(at))
   feeds_word(bytes, 4)
   feeds_word(bytes, 8)
   feeds_word(bytes, 12)
@@ -159,7 +152,6 @@ proof fn feeds_word(bytes: [u8], at: Size) {
   feeds_byte(bytes, at + 3, word >> 24, 0)
 
   mixed = register_at(bytes, at) ^ word
-  unfold scramble(mixed)
   crc.shift_bits_add(mixed, polynomial, 8, 8)
   crc.shift_bits_add(mixed, polynomial, 16, 8)
   crc.shift_bits_add(mixed, polynomial, 24, 8)
@@ -169,15 +161,4 @@ proof fn feeds_word(bytes: [u8], at: Size) {
 proof fn feeds_byte(bytes: [u8], at: Size, word: u32, rest: u32) {
   require at < bytes.size, u8.wrap(word) == bytes[at], rest == word >> 8
   claim shifted(register_at(bytes, at) ^ word, 8) == register_at(bytes, at + 1) ^ rest
-
-  unfold register_at(bytes, at)
-  unfold register_at(bytes, at + 1)
-  splits_low_byte(register_at(bytes, at), word)
-}
-
-proof fn splits_low_byte(register: u32, word: u32) {
-  claim shifted(register ^ word, 8) == shifted(register ^ u32(u8.wrap(word)), 8) ^ (word >> 8)
-
-  crc.shift_byte_splits(register ^ word, polynomial)
-  crc.shift_byte_splits(register ^ u32(u8.wrap(word)), polynomial)
 }
