@@ -4,7 +4,20 @@
 - **"Totals by owner and size"** could mean two lists or one table. A report has the table, an owner
   by a size class, and can add it up either way. A size class is a power of two.
 - **A live block whose header is broken** has no owner or size that can be trusted. A census lists
-  its header as broken, and counts it as unreadable and not under any owner.
+  its header as broken, and counts it as unreadable and not under any owner. It can't be freed,
+  resized or read by its `Block`, so it keeps its place for good, and every later census reports it.
+  Should there be a call that frees it? That would need each block's size kept outside the heap.
+- **Should a heap refuse another heap's `Block` or `Cursor`?** It doesn't, and two heaps' first blocks
+  and cursors look alike. So `b.free(block_from_a)` can free one of b's own blocks, with no failure.
+  Refusing it would need an id for each heap, from the caller or from a source of random numbers.
+- **Should the heap remember a free block's broken header?** Only the running censuses that hadn't
+  passed it report it, and using the block writes a new header. So an overrun of the highest block
+  leaves no trace once another is allocated there. A count in the heap would keep that, for one more
+  header read in each call.
+- **Should an old header that's put back be noticed?** It passes if the block there now has the same
+  span and is live or free as the old one was, as when a driver writes back a stale copy of memory.
+  The old `Block` then works in place of the new one. Freeing or resizing it can put `live` wrong for
+  good, even below zero. Noticing it would need each block's stamp kept outside the heap.
 
 ## Rules that must always hold
 1. A census counts every block that was live at its start exactly once, at the size it had then, and
@@ -13,7 +26,8 @@
 3. Running a census never changes where an allocation lands.
 4. A census never reads more headers in one call than its budget allows, and it always finishes.
 5. No two live blocks share a byte, and the heap never changes what I stored in mine.
-6. A broken header is reported and never believed, and doesn't stop the rest of the heap or the census.
+6. A broken header is never believed, and doesn't stop the rest of the heap or the census. A census
+   that meets one reports it.
 7. A `Block` that was freed or resized never names another block, however old the heap is.
 8. Each running census adds at most four header reads to a call, and asks for memory only to list a
    broken header.
@@ -23,15 +37,8 @@
   size of 0 is allowed. A report's bytes are the sizes that were asked for.
 - A new block's bytes, and those that a resize adds, aren't cleared.
 - A resize makes the old `Block` stale, even if it didn't move.
-- A `Block` or a `Cursor` is only for the heap that it came from. Another heap may mistake it for its own.
-- A live block with a broken header can't be freed, resized or read by its `Block`. It keeps its
-  place, and every later census reports it.
-- A free block with a broken header can still be used, which writes a new header. Only the running
-  censuses that hadn't passed it report it, so if there are none, nobody does.
 - A census stops at what was the highest header when it started. It may miss one that breaks above
   that, and does miss one that breaks behind its cursor.
 - Free blocks' headers and newer blocks' headers use up a census's budget too.
-- The checksum is against accidents. A forged header passes, and so does an old one that's put back
-  in its place, if the block there now has the same span and is live or free as the old one was.
-  It can make a census wrong, and freeing or resizing its block can put `live` wrong for good.
+- The checksum is against accidents, so a header that's made on purpose can pass it.
 - The stamps last for 2^56 - 2 allocations and resizes, and the next one panics.

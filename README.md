@@ -43,7 +43,8 @@ demo/main.stet is a longer example, which also finds a buffer overrun. Build it 
 | `cancel_census(cursor)` | Drops a census. |
 
 A call fails with `OutOfMemory` if no gap is large enough, `BadBlock` if the block is `:stale` or has
-a `:broken_header`, and `CensusEnded` if the census is over.
+a `:broken_header`, and `CensusEnded` if the census is over. Use a `Block` or a `Cursor` only with the
+heap that it came from, since another heap may take it for one of its own.
 
 | On a `Report` | What it is |
 |-|-|
@@ -81,8 +82,9 @@ larger heaps mostly wait for memory.
 
 ## What's proved
 
-The claims are in census.stet and proved.stet. They compare the heap with a ledger of its live blocks
-(src/ledger.stet), which exists only in the proofs and costs nothing at run time.
+The main claims are in census.stet, proved.stet and src/header_proofs.stet. They compare the heap with
+a ledger of its live blocks (src/ledger.stet), which exists only in the proofs and costs nothing at
+run time.
 
 These hold whatever is written to the heap's memory:
 
@@ -108,14 +110,15 @@ These hold whatever is written to the heap's memory:
   the stamps or the host's memory run out, or a total overflows 64 bits. Those are checked at run time.
 
 These hold so long as no header has been *forged,* which means changed through `memory()` into another
-that passes every check. Any number of headers may be broken.
+that passes every check. Writing back an old copy of a header can do that by accident. Any number of
+headers may be broken.
 
 - **A census counts each block that was live at its start exactly once,** with the owner and size that
   it had then, unless it lists that block's header as broken. It counts nothing else. A report that
   lists none has exact totals, and in a heap where no header has ever been broken, none is listed.
 - A resize keeps the block's owner, and as many of its bytes as fit.
-- A `Block` is accepted just when it's live and its header isn't broken. Once it's been freed or
-  resized, it's refused for good.
+- A `Block` from this heap is accepted just when it's live and its header isn't broken. Once it's been
+  freed or resized, it's refused for good.
 - A census's table never grows after it starts.
 
 A project that imports the package proves part of this again at its first release, which takes about
@@ -125,6 +128,7 @@ a minute of processor time.
 
 - A census reads every header that it should, when no count depends on it: a free block's broken header
   is reported before it's overwritten, and no broken header is listed twice.
+- A header fails its checksum if four, five or six of its bits flip, or any run of them is inverted.
 - Which of `:stale` and `:broken_header` a caller gets, and the failures' messages.
 - `start_census`, `cancel_census`, `position`, `memory` and a `Report`'s calls don't panic. Their
   indexes and sums are proved safe or checked at run time.
