@@ -11,10 +11,12 @@ import ./src/report
 import ./src/walk { Walk, is_census_of, stays_accurate }
 
 pub type Offset = layout.Offset
+pub type HeapId = arena.HeapId
 pub type Block = arena.Block
 pub type Owner = header.Owner
 pub type OutOfMemory = arena.OutOfMemory
 pub type BadBlock = arena.BadBlock
+pub type WrongHeap = arena.WrongHeap
 pub type Report = report.Report
 pub type Total = report.Total
 pub type BrokenHeader = report.BrokenHeader
@@ -78,14 +80,16 @@ pub unique type Heap {
     }
   }
 
-// Returns an empty heap of `capacity` bytes, rounded down to a multiple of 16.
-pub fn Heap.new(capacity: Capacity) -> Heap {
+// Returns an empty heap of `capacity` bytes, rounded down to a multiple of 16. Give each of a
+// program's heaps its own `id`, so that it can refuse the others' blocks and cursors.
+pub fn Heap.new(capacity: Capacity, id: HeapId = 0) -> Heap {
+  claim result.arena.id == id
   claim result.arena.ledger.is_empty(), result.arena.memory.size == capacity / 16 * 16
   claim result.is_accurate(), result.is_undamaged()
   claim never panics
   claim terminates
 
-  Heap { arena: Arena.new(capacity.round_down(alignment)) }
+  Heap { arena: Arena.new(capacity.round_down(alignment), id) }
 }
 
 // Puts a block in the lowest gap that has room for it. Its bytes aren't cleared.
@@ -109,7 +113,7 @@ pub fn Heap.allocate(edit self, size: Size, owner: Owner) -> Block fails OutOfMe
   @arena.place(gap, size, owner)
 }
 
-pub fn Heap.free(edit self, block: Block) fails BadBlock {
+pub fn Heap.free(edit self, block: Block) fails WrongHeap | BadBlock {
   spec was = old @arena
   spec others = was.ledger.without(block.header_start())
   claim if fails { identical(self, old self) }
@@ -131,7 +135,8 @@ pub fn Heap.free(edit self, block: Block) fails BadBlock {
 // Changes a block's size, and keeps its owner and as many of its bytes as fit. It moves only if it
 // can't grow where it is. Use the result from now on, since `block` is stale even if it didn't
 // move.
-pub fn Heap.resize(edit self, block: Block, size: Size) -> Block fails BadBlock | OutOfMemory {
+pub fn Heap.resize(edit self, block: Block, size: Size) -> Block
+    fails WrongHeap | BadBlock | OutOfMemory {
   spec was = old @arena
   spec from = block.header_start()
   spec others = was.ledger.without(from)
@@ -187,7 +192,7 @@ pub fn Heap.resize(edit self, block: Block, size: Size) -> Block fails BadBlock 
 }
 
 // Returns a block's bytes, to read or to change in place.
-pub fn Heap.bytes(self, block: Block) -> edit [u8] fails BadBlock {
+pub fn Heap.bytes(self, block: Block) -> edit [u8] fails WrongHeap | BadBlock {
   size = @arena.locate(block).header.size
   @arena.bytes_in(block.offset(), block.offset() + size)
 }
@@ -210,7 +215,8 @@ pub fn Heap.start_census(edit self) -> Cursor {
 }
 
 // Reads at most `budget` headers. If that finishes the census, it returns the report.
-pub fn Heap.advance(edit self, cursor: Cursor, budget: Size) -> Report? fails CensusEnded {
+pub fn Heap.advance(edit self, cursor: Cursor, budget: Size) -> Report?
+    fails WrongHeap | CensusEnded {
   claim @has_same_blocks(old self)
   claim header.Header.read.calls.size <= budget
   claim never panics except [Total.plus]
@@ -241,7 +247,7 @@ pub fn Heap.advance(edit self, cursor: Cursor, budget: Size) -> Report? fails Ce
   finished.walk.into_report()
 }
 
-pub fn Heap.cancel_census(edit self, cursor: Cursor) fails CensusEnded {
+pub fn Heap.cancel_census(edit self, cursor: Cursor) fails WrongHeap | CensusEnded {
   claim @has_same_blocks(old self), @walk_of(cursor) is none
   claim every other: Cursor { other == cursor or @keeps_census(old self, other) }
 
@@ -249,7 +255,7 @@ pub fn Heap.cancel_census(edit self, cursor: Cursor) fails CensusEnded {
 }
 
 // Returns where a census has got to: the offset of a header, or the end of the heap.
-pub fn Heap.position(self, cursor: Cursor) -> Offset fails CensusEnded {
+pub fn Heap.position(self, cursor: Cursor) -> Offset fails WrongHeap | CensusEnded {
   claim if succeeds { @walk_of(cursor)?.position == result } else { @walk_of(cursor) is none }
   claim if succeeds { is_between_blocks(@arena.ledger, @arena.memory.size, result) }
 

@@ -16,6 +16,9 @@ import ./ledger {
 }
 import ./report { Total }
 
+// The caller's name for a heap. Heaps with the same id can't be told apart.
+pub type HeapId = Int where 0 <= it <= 255
+
 // Names a live block until it's freed or resized, and nothing after that. Use it only with the heap
 // that it came from.
 pub type Block { start: Offset, stamp: Stamp }
@@ -31,6 +34,13 @@ pub data OutOfMemory { size: Size }
 
 OutOfMemory is Shown {
   fn text(self) -> Text { "the heap has no room for {@size} bytes" }
+}
+
+// A block or a cursor came from a heap with a different id.
+pub data WrongHeap {}
+
+WrongHeap is Shown {
+  fn text(self) -> Text { "it belongs to another heap" }
 }
 
 pub type BadBlock = stale | broken_header
@@ -52,6 +62,7 @@ pub data Located { extent: Extent, header: Header }
 pub data ResizePlan { vacated: Extent, gap: Extent }
 
 pub type Arena {
+  pub readonly id: HeapId,
   pub readonly memory: List<u8>,
   pub readonly layout: Layout,
   pub readonly next_stamp: Stamp = free_stamp + 1,
@@ -65,13 +76,13 @@ pub type Arena {
     free_stamp < header.stamp < @next_stamp and header.owner <= @highest_owner
   }
 
-pub fn Arena.new(capacity: Offset) -> Arena {
-  claim result.layout.capacity == capacity, result.layout.has_merged_gaps()
+pub fn Arena.new(capacity: Offset, id: HeapId) -> Arena {
+  claim result.id == id, result.layout.capacity == capacity, result.layout.has_merged_gaps()
   claim result.ledger.is_empty(), result.is_sound(), result.is_intact()
 
   var memory = List.filled(capacity, u8(0))
   write_free_header(edit memory, Extent { start: 0, end: capacity })
-  Arena { memory, layout: Layout.new(capacity) }
+  Arena { id, memory, layout: Layout.new(capacity) }
 }
 
 // Lends the bytes from `start` up to `end`.
