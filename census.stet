@@ -34,8 +34,8 @@ pub fn size_class(size: u32) -> SizeClass {
 // A heap needs room for one header, and its offsets have 32 bits.
 pub type Capacity = Int where 16 <= it < 1 << 32
 
-// Names a census until it finishes or is canceled. Use it only with the heap that it came from.
-pub type Cursor { number: Int }
+// Names a census until it finishes or is canceled.
+pub type Cursor { heap_id: HeapId, number: Int }
 
 pub data CensusEnded {}
 
@@ -55,9 +55,10 @@ pub unique type Heap {
   claim @arena.layout.has_merged_gaps()
   // No cursor is ever left pointing inside a block.
   claim every census in @censuses { census.walk.is_on_boundary(@arena) }
-  // No two censuses have the same cursor.
+  // Each census has a cursor of this heap's, and no two have the same one.
   claim every index, census in @censuses {
-    census.cursor.number < @censuses_started
+    @owns(census.cursor)
+      and census.cursor.number < @censuses_started
       and every earlier in 0..index { @censuses[earlier].cursor != census.cursor }
   }
   // Each census stays accurate through every call, so long as no header is forged.
@@ -69,9 +70,11 @@ pub unique type Heap {
   claim every pub method except [bytes, memory, advance, cancel_census] {
     every cursor: Cursor { @keeps_census(old self, cursor) }
   }
-  // No call damages a header, or changes the heap's size.
+  // No call damages a header, or changes the heap's size or id.
   claim every pub method except [bytes, memory] {
-    @arena.has_no_new_damage(old @arena) and @arena.memory.size == old @arena.memory.size
+    @arena.has_no_new_damage(old @arena)
+      and @arena.memory.size == old @arena.memory.size
+      and @arena.id == old @arena.id
   }
   // A block that was freed or resized stays stale for good.
   claim every pub method except [bytes, memory] {
@@ -116,6 +119,7 @@ pub fn Heap.allocate(edit self, size: Size, owner: Owner) -> Block fails OutOfMe
 pub fn Heap.free(edit self, block: Block) fails WrongHeap | BadBlock {
   spec was = old @arena
   spec others = was.ledger.without(block.header_start())
+  claim (fails WrongHeap(_)) == not was.owns(block)
   claim if fails { identical(self, old self) }
   claim if succeeds { identical(@arena.ledger, others) }
   claim if was.is_sound() { succeeds == was.accepts(block) }
@@ -140,6 +144,7 @@ pub fn Heap.resize(edit self, block: Block, size: Size) -> Block
   spec was = old @arena
   spec from = block.header_start()
   spec others = was.ledger.without(from)
+  claim (fails WrongHeap(_)) == not was.owns(block)
   claim if fails { identical(self, old self) }
 
   // The censuses make no difference to it.
@@ -158,7 +163,7 @@ pub fn Heap.resize(edit self, block: Block, size: Size) -> Block
   }
 
   // Which blocks it takes, and what it keeps.
-  claim if was.is_sound() { (fails BadBlock(_)) == not was.accepts(block) }
+  claim if was.is_sound() and was.owns(block) { (fails BadBlock(_)) == not was.accepts(block) }
   claim if was.is_sound() and succeeds {
     was.ledger.get(from) is some(before)
       and @arena.has_added(was, others, result, size, before.owner)
@@ -205,10 +210,10 @@ pub fn Heap.memory(self) -> edit [u8] { @arena.bytes_in(0, @arena.memory.size) }
 // little to every allocation, resize and free until it has finished or been canceled.
 pub fn Heap.start_census(edit self) -> Cursor {
   claim header.Header.read never called
-  claim @has_same_blocks(old self), (old self).walk_of(result) is none
+  claim @has_same_blocks(old self), (old self).walk_of(result) is none, @owns(result)
   claim @walk_of(result) is some(walk) and identical(walk.live_at_start, @arena.ledger)
 
-  cursor = Cursor { number: @censuses_started }
+  cursor = Cursor { heap_id: @arena.id, number: @censuses_started }
   @censuses_started += 1
   @censuses.push(Census { cursor, walk: Walk.start(@arena) })
   cursor
@@ -217,6 +222,8 @@ pub fn Heap.start_census(edit self) -> Cursor {
 // Reads at most `budget` headers. If that finishes the census, it returns the report.
 pub fn Heap.advance(edit self, cursor: Cursor, budget: Size) -> Report?
     fails WrongHeap | CensusEnded {
+  claim (fails WrongHeap(_)) == not (old self).owns(cursor)
+  claim if fails { identical(self, old self) }
   claim @has_same_blocks(old self)
   claim header.Header.read.calls.size <= budget
   claim never panics except [Total.plus]
@@ -248,6 +255,8 @@ pub fn Heap.advance(edit self, cursor: Cursor, budget: Size) -> Report?
 }
 
 pub fn Heap.cancel_census(edit self, cursor: Cursor) fails WrongHeap | CensusEnded {
+  claim (fails WrongHeap(_)) == not (old self).owns(cursor)
+  claim if fails { identical(self, old self) }
   claim @has_same_blocks(old self), @walk_of(cursor) is none
   claim every other: Cursor { other == cursor or @keeps_census(old self, other) }
 
@@ -256,6 +265,7 @@ pub fn Heap.cancel_census(edit self, cursor: Cursor) fails WrongHeap | CensusEnd
 
 // Returns where a census has got to: the offset of a header, or the end of the heap.
 pub fn Heap.position(self, cursor: Cursor) -> Offset fails WrongHeap | CensusEnded {
+  claim (fails WrongHeap(_)) == not @owns(cursor)
   claim if succeeds { @walk_of(cursor)?.position == result } else { @walk_of(cursor) is none }
   claim if succeeds { is_between_blocks(@arena.ledger, @arena.memory.size, result) }
 
@@ -287,6 +297,9 @@ inline fn Heap.settle(edit self, run: Extent) {
 
 // Whether two heaps are the same down to the last byte, apart from their censuses.
 pub spec fn Heap.has_same_blocks(self, other: Heap) -> Bool { identical(@arena, other.arena) }
+
+// Whether `cursor` came from a heap with this one's id.
+spec fn Heap.owns(self, cursor: Cursor) -> Bool { cursor.heap_id == @arena.id }
 
 spec fn Heap.walk_of(self, cursor: Cursor) -> Walk? {
   index = try @censuses.find_where(census => census.cursor == cursor)

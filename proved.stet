@@ -1,12 +1,13 @@
 // Laws about several calls. This file is only here for its proofs, and users can't import it.
 
-import ./census { Block, Heap, Offset, Owner, Report, SizeClass, Total }
+import ./census { Block, Heap, Offset, Owner, Report, SizeClass, Total, WrongHeap }
 import ./src/arena { contents_are_no_header }
 import ./src/ledger { Ledger, is_in_class, is_total_of, is_total_where }
 import ./src/walk { counted_all, is_census_of }
 
 // `bytes` lends exactly the bytes of a live block, and refuses any other.
 pub fn read_block(heap: Heap, block: Block) -> List<u8> {
+  claim (fails WrongHeap(_)) == not heap.arena.owns(block)
   claim if heap.arena.is_sound() { succeeds == heap.arena.accepts(block) }
   claim if succeeds and heap.arena.is_sound() {
     heap.arena.ledger.get(block.header_start()) is some(header)

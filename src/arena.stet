@@ -19,9 +19,8 @@ import ./report { Total }
 // The caller's name for a heap. Heaps with the same id can't be told apart.
 pub type HeapId = Int where 0 <= it <= 255
 
-// Names a live block until it's freed or resized, and nothing after that. Use it only with the heap
-// that it came from.
-pub type Block { start: Offset, stamp: Stamp }
+// Names a live block until it's freed or resized, and nothing after that.
+pub type Block { heap_id: HeapId, start: Offset, stamp: Stamp }
 
 // The block's key in a ledger.
 pub spec fn Block.header_start(self) -> Offset { @start }
@@ -149,7 +148,7 @@ pub inline fn Arena.place(edit self, gap: Extent, size: Size, owner: Owner) -> B
   proof other_headers_are_kept(@memory, halfway, gap.start, gap.start + header_size)
   proof other_headers_are_kept(@memory, old @memory, gap.start, gap.end)
   @ledger = proof_only(@ledger.with_entry(gap.start, header))
-  Block { start: gap.start, stamp }
+  Block { heap_id: @id, start: gap.start, stamp }
 }
 
 // Frees a block, and joins it with the free neighbors in `merged`. Its bytes are left as they were.

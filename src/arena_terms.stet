@@ -26,7 +26,8 @@ pub spec fn Arena.has_added(
   size: Int,
   owner: Owner,
 ) -> Bool {
-  block.stamp == earlier.next_stamp
+  earlier.owns(block)
+    and block.stamp == earlier.next_stamp
     and @next_stamp == earlier.next_stamp + 1
     and not others.has(block.start)
     and @ledger.get(block.start) is some(header)
@@ -82,6 +83,9 @@ pub spec fn Arena.keeps_contents(self, earlier: Arena, from: Int, to: Int, size:
   }
 }
 
+// Whether `block` came from a heap with this one's id.
+pub spec fn Arena.owns(self, block: Block) -> Bool { block.heap_id == @id }
+
 // Whether `block` is live, and hasn't been resized.
 pub spec fn Arena.holds(self, block: Block) -> Bool {
   @ledger.get(block.start)?.stamp == block.stamp
@@ -93,7 +97,7 @@ pub spec fn Arena.has_retired(self, block: Block) -> Bool {
 }
 
 pub spec fn Arena.accepts(self, block: Block) -> Bool {
-  @holds(block) and not @is_broken(block.start)
+  @owns(block) and @holds(block) and not @is_broken(block.start)
 }
 
 pub spec fn Arena.is_located(self, block: Located) -> Bool {
