@@ -7,9 +7,6 @@
   its header as broken, and counts it as unreadable and not under any owner. It can't be freed,
   resized or read by its `Block`, so it keeps its place for good, and every later census reports it.
   Should there be a call that frees it? That would need each block's size kept outside the heap.
-- **Should a heap refuse another heap's `Block` or `Cursor`?** It doesn't, and two heaps' first blocks
-  and cursors look alike. So `b.free(block_from_a)` can free one of b's own blocks, with no failure.
-  Refusing it would need an id for each heap, from the caller or from a source of random numbers.
 - **Should the heap remember a free block's broken header?** Only the running censuses that hadn't
   passed it report it, and using the block writes a new header. So an overrun of the highest block
   leaves no trace once another is allocated there. A count in the heap would keep that, for one more
@@ -31,6 +28,7 @@
 7. A `Block` that was freed or resized never names another block, however old the heap is.
 8. Each running census adds at most four header reads to a call, and asks for memory only to list a
    broken header.
+9. A heap never acts on a block or cursor from a heap with a different id.
 
 ## Other rules
 - A block takes its size rounded up to 16, plus its header, and its offset is a multiple of 16. A

@@ -31,7 +31,7 @@ demo/main.stet is a longer example, which also finds a buffer overrun. Build it 
 
 | On a `Heap` | What it does |
 |-|-|
-| `Heap.new(capacity)` | Makes a heap of at least 16 bytes and under 4 GiB. |
+| `Heap.new(capacity, id)` | Makes a heap of at least 16 bytes and under 4 GiB. An id is 0 to 255, and 0 if it's left out. |
 | `allocate(size, owner)` | Returns a `Block` in the lowest gap that has room. An owner is 0 to 255. |
 | `resize(block, size)` | Returns a new `Block` that replaces the old one. It moves only if it has to. |
 | `free(block)` | Frees it, and merges it with any free neighbors. |
@@ -43,8 +43,9 @@ demo/main.stet is a longer example, which also finds a buffer overrun. Build it 
 | `cancel_census(cursor)` | Drops a census. |
 
 A call fails with `OutOfMemory` if no gap is large enough, `BadBlock` if the block is `:stale` or has
-a `:broken_header`, and `CensusEnded` if the census is over. Use a `Block` or a `Cursor` only with the
-heap that it came from, since another heap may take it for one of its own.
+a `:broken_header`, and `CensusEnded` if the census is over. Ahead of those, it fails with `WrongHeap`
+if the `Block` or `Cursor` came from a heap with a different id. Heaps with the same id can't be told
+apart, so one may take the other's for its own. Give each of your heaps its own id.
 
 | On a `Report` | What it is |
 |-|-|
@@ -93,6 +94,8 @@ These hold whatever is written to the heap's memory:
 - **A block goes in the lowest gap that has room,** and `OutOfMemory` means that none has. A resized
   block moves only if it doesn't fit where it is. An `allocate`, `resize` or `free` that fails
   changes nothing.
+- **A heap never acts on a block or cursor from a heap with a different id.** The call fails with
+  `WrongHeap` and changes nothing. No other call fails that way.
 - **No cursor is ever left inside a block,** live or free. It's always where a live block starts or
   ends, or at an end of the heap.
 - **A census never changes where an allocation lands.** Starting, advancing or canceling one changes

@@ -274,7 +274,8 @@ pub fn Heap.position(self, cursor: Cursor) -> Offset fails WrongHeap | CensusEnd
   position
 }
 
-fn Heap.index_of(self, cursor: Cursor) -> Size fails CensusEnded {
+fn Heap.index_of(self, cursor: Cursor) -> Size fails WrongHeap | CensusEnded {
+  if cursor.heap_id != @arena.id { fail WrongHeap {} }
   @censuses.find_where(census => census.cursor == cursor) else fail CensusEnded {}
 }
 

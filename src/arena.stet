@@ -20,7 +20,8 @@ import ./report { Total }
 pub type HeapId = Int where 0 <= it <= 255
 
 // Names a live block until it's freed or resized, and nothing after that.
-pub type Block { heap_id: HeapId, start: Offset, stamp: Stamp }
+// The id and the start are narrow, so that a Block takes 16 bytes.
+pub type Block { heap_id: u8, start: u32, stamp: Stamp }
 
 // The block's key in a ledger.
 pub spec fn Block.header_start(self) -> Offset { @start }
@@ -99,11 +100,14 @@ pub inline fn Arena.header_of(self, block: Extent) -> Header? {
   header
 }
 
-pub inline fn Arena.locate(self, block: Block) -> Located fails BadBlock {
+pub inline fn Arena.locate(self, block: Block) -> Located fails WrongHeap | BadBlock {
+  claim (fails WrongHeap(_)) == not @owns(block)
   claim if succeeds { @is_located(result) and result.extent.start == block.start }
-  claim (fails :broken_header) == (@ledger.has(block.start) and @is_broken(block.start))
+  claim (fails BadBlock.broken_header)
+    == (@owns(block) and @ledger.has(block.start) and @is_broken(block.start))
   claim if not @is_forged(block.start) { succeeds == @accepts(block) }
 
+  if block.heap_id != @id { fail WrongHeap {} }
   if not @layout.has_block_at(block.start) or @layout.is_free(block.start) { fail :stale }
   extent = @layout.block_at(block.start)
   header = @header_of(extent) else fail :broken_header
@@ -148,7 +152,7 @@ pub inline fn Arena.place(edit self, gap: Extent, size: Size, owner: Owner) -> B
   proof other_headers_are_kept(@memory, halfway, gap.start, gap.start + header_size)
   proof other_headers_are_kept(@memory, old @memory, gap.start, gap.end)
   @ledger = proof_only(@ledger.with_entry(gap.start, header))
-  Block { heap_id: @id, start: gap.start, stamp }
+  Block { heap_id: u8(@id), start: u32(gap.start), stamp }
 }
 
 // Frees a block, and joins it with the free neighbors in `merged`. Its bytes are left as they were.
