@@ -32,6 +32,12 @@ pub data BrokenHeader { at: Offset, span: Int, is_free: Bool }
 pub type Report {
   pub readonly live: Total,  // All that was live when the census started.
   pub readonly broken_headers: List<BrokenHeader> = [],  // In the order that they were met.
+
+  // How many free blocks' broken headers the heap had overwritten or merged away when the census
+  // started, and the latest of those. Of several in one call, that's the highest.
+  pub readonly erased_count: Int = 0,
+  pub readonly last_erased: BrokenHeader? = none,
+
   counted: Total = Total {},
   rows: List<Row>,  // One for each owner, up to the highest that the heap has seen.
   blocks: ProofOnly<Ledger> = proof_only(SpecMap()),  // Each block that has been counted.
