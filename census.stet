@@ -76,6 +76,8 @@ pub unique type Heap {
       and @arena.memory.size == old @arena.memory.size
       and @arena.id == old @arena.id
   }
+  // No call makes a broken header vanish without counting it, or counts any other.
+  claim every pub method except [bytes, memory] { @arena.has_counted_erasures(old @arena) }
   // A block that was freed or resized stays stale for good.
   claim every pub method except [bytes, memory] {
     every block: Block {
@@ -86,7 +88,7 @@ pub unique type Heap {
 // Returns an empty heap of `capacity` bytes, rounded down to a multiple of 16. Give each of a
 // program's heaps its own `id`, so that it can refuse the others' blocks and cursors.
 pub fn Heap.new(capacity: Capacity, id: HeapId = 0) -> Heap {
-  claim result.arena.id == id
+  claim result.arena.id == id, result.arena.erased == report.Erasures {}
   claim result.arena.ledger.is_empty(), result.arena.memory.size == capacity / 16 * 16
   claim result.is_accurate(), result.is_undamaged()
   claim never panics
@@ -212,6 +214,7 @@ pub fn Heap.start_census(edit self) -> Cursor {
   claim header.Header.read never called
   claim @has_same_blocks(old self), (old self).walk_of(result) is none, @owns(result)
   claim @walk_of(result) is some(walk) and identical(walk.live_at_start, @arena.ledger)
+  claim @walk_of(result)?.erased() == @arena.erased
 
   cursor = Cursor { heap_id: @arena.id, number: @censuses_started }
   @censuses_started += 1
@@ -238,6 +241,8 @@ pub fn Heap.advance(edit self, cursor: Cursor, budget: Size) -> Report?
   claim if succeeds and (old self).walk_of(cursor) is some(was) {
     if result is some(report) {
       @walk_of(cursor) is none
+        and report.erased_count == was.erased().count
+        and report.last_erased == was.erased().last
         and (if (old self).is_accurate() { is_census_of(report, was.live_at_start) })
         and if (old self).is_undamaged() { report.broken_headers.is_empty() }
     } else {

@@ -14,7 +14,7 @@ import ./ledger {
   Ledger, end_of_block, has_no_room, has_room, is_between_blocks, is_first_fit, is_resized_to,
   is_total_of,
 }
-import ./report { Total }
+import ./report { BrokenHeader, Erasures, Total }
 
 // The caller's name for a heap. Heaps with the same id can't be told apart.
 pub type HeapId = Int where 0 <= it <= 255
@@ -67,6 +67,7 @@ pub type Arena {
   pub readonly layout: Layout,
   pub readonly next_stamp: Stamp = free_stamp + 1,
   pub readonly live: Total = Total {},
+  pub readonly erased: Erasures = Erasures {},
   pub readonly highest_owner: Owner = 0,
   pub readonly ledger: ProofOnly<Ledger> = proof_only(SpecMap()),
 }
@@ -78,7 +79,10 @@ pub type Arena {
 
 pub fn Arena.new(capacity: Offset, id: HeapId) -> Arena {
   claim result.id == id, result.layout.capacity == capacity, result.layout.has_merged_gaps()
-  claim result.ledger.is_empty(), result.is_sound(), result.is_intact()
+  claim result.ledger.is_empty(),
+    result.is_sound(),
+    result.is_intact(),
+    result.erased == Erasures {}
 
   var memory = List.filled(capacity, u8(0))
   write_free_header(edit memory, Extent { start: 0, end: capacity })

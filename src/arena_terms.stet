@@ -67,6 +67,35 @@ pub spec fn Arena.has_no_new_damage(self, earlier: Arena) -> Bool {
     and every at: Offset { earlier.is_broken(at) or not @is_broken(at) }
 }
 
+// Whether the header here was broken in an earlier arena, and is now whole or gone.
+pub spec fn Arena.has_erased(self, earlier: Arena, at: Int) -> Bool {
+  Offset.of(at) is some(start) and earlier.is_broken(start) and not @is_broken(start)
+}
+
+// The number of those below `end`.
+pub spec fn Arena.erased_below(self, earlier: Arena, end: Int) -> Int {
+  opaque
+
+  decreases end
+
+  if end <= 0 { return 0 }
+  (if @has_erased(earlier, end - 1) { 1 } else { 0 }) + @erased_below(earlier, end - 1)
+}
+
+// Whether it has counted just the headers that one call erased, and kept the highest as it was.
+pub spec fn Arena.has_counted_erasures(self, earlier: Arena) -> Bool {
+  @erased.count == earlier.erased.count + @erased_below(earlier, earlier.memory.size)
+    and if @erased.count == earlier.erased.count {
+      @erased.last == earlier.erased.last
+    } else {
+      @erased.last is some(last)
+        and @has_erased(earlier, last.at)
+        and last.is_free
+        and last.span == earlier.layout.end_of(last.at) - last.at
+        and every at: Offset { at <= last.at or not @has_erased(earlier, at) }
+    }
+}
+
 // Whether every block in `kept` still has the bytes that it had, from its header to its padding.
 pub spec fn Arena.keeps_bytes(self, earlier: Arena, kept: Ledger) -> Bool {
   every start, header in kept {

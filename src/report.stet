@@ -29,14 +29,17 @@ pub fn Total.minus(self, other: Total) -> Total {
 // `at` is where the header starts in the heap's memory, and `span` is how far it is to the next.
 pub data BrokenHeader { at: Offset, span: Int, is_free: Bool }
 
+// The broken headers of free blocks that a heap has overwritten or merged away: how many, and the
+// latest. Of several in one call, that's the highest.
+pub data Erasures { count: Int = 0, last: BrokenHeader? = none }
+
 pub type Report {
   pub readonly live: Total,  // All that was live when the census started.
   pub readonly broken_headers: List<BrokenHeader> = [],  // In the order that they were met.
 
-  // How many free blocks' broken headers the heap had overwritten or merged away when the census
-  // started, and the latest of those. Of several in one call, that's the highest.
-  pub readonly erased_count: Int = 0,
-  pub readonly last_erased: BrokenHeader? = none,
+  // The heap's `Erasures` when the census started. None of those is in `broken_headers`.
+  pub readonly erased_count: Int,
+  pub readonly last_erased: BrokenHeader?,
 
   counted: Total = Total {},
   rows: List<Row>,  // One for each owner, up to the highest that the heap has seen.
@@ -44,6 +47,10 @@ pub type Report {
 }
 
 internal spec fn Report.counted_blocks(self) -> Ledger { @blocks }
+
+internal spec fn Report.erased(self) -> Erasures {
+  Erasures { count: @erased_count, last: @last_erased }
+}
 
 // The number of owners that the table has room for.
 pub spec fn Report.row_count(self) -> Int { @rows.size }
@@ -71,13 +78,15 @@ spec fn Report.cell(self, owner: Owner, class: SizeClass) -> Total {
 type Row { by_size: [Total; size_class_count] = [Total {}; size_class_count] }
 
 // The table is made in full here, so that counting a block doesn't have to allocate.
-internal fn Report.new(live: Total, highest_owner: Owner) -> Report {
+internal fn Report.new(live: Total, erased: Erasures, highest_owner: Owner) -> Report {
   claim result.live == live,
+    result.erased() == erased,
     result.broken_headers.is_empty(),
     result.row_count() == highest_owner + 1
   claim result.counted_blocks().is_empty(), result.is_tallied()
 
-  Report { live, rows: List.filled(Int(highest_owner) + 1, Row {}) }
+  rows = List.filled(Int(highest_owner) + 1, Row {})
+  Report { live, erased_count: erased.count, last_erased: erased.last, rows }
 }
 
 internal fn Report.count(edit self, at: Offset, header: Header) {

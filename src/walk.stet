@@ -10,7 +10,7 @@ import ./arena { Arena }
 import ./header { Header, Stamp }
 import ./layout { Extent, Offset, fewer_blocks_later, one_block_less }
 import ./ledger { Ledger, is_total_of }
-import ./report { BrokenHeader, Report }
+import ./report { BrokenHeader, Erasures, Report }
 
 pub type Walk {
   first_new_stamp: Stamp,
@@ -29,12 +29,12 @@ pub type Walk {
 pub fn Walk.start(arena: Arena) -> Walk {
   claim result.is_on_boundary(arena), identical(result.live_at_start, arena.ledger)
   claim if arena.is_sound() { result.is_accurate(arena) }
-  claim result.has_met_no_damage(), result.covers(arena)
+  claim result.has_met_no_damage(), result.covers(arena), result.erased() == arena.erased
 
   Walk {
     first_new_stamp: arena.next_stamp,
     last_header: arena.layout.start_before(arena.layout.capacity),
-    report: Report.new(arena.live, arena.highest_owner),
+    report: Report.new(arena.live, arena.erased, arena.highest_owner),
     live_at_start: proof_only(arena.ledger),
     first_row_count: proof_only(Int(arena.highest_owner) + 1),
     unread: proof_only(arena.ledger),
@@ -45,7 +45,7 @@ pub fn Walk.is_done(self) -> Bool { @position > @last_header }
 
 pub fn Walk.into_report(take self) -> Report {
   claim if @is_consistent() and @is_done() { is_census_of(result, @live_at_start) }
-  claim result.broken_headers == @broken_headers()
+  claim result.broken_headers == @broken_headers(), result.erased() == @erased()
 
   take @report
 }

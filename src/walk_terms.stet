@@ -62,6 +62,7 @@ pub spec fn Walk.continues(self, earlier: Walk) -> Bool {
     and @last_header == earlier.last_header
     and @first_new_stamp == earlier.first_new_stamp
     and @first_row_count == earlier.first_row_count
+    and @erased() == earlier.erased()
 }
 
 // Whether every header in the arena is between the cursor and where the walk will stop.
@@ -71,6 +72,7 @@ pub spec fn Walk.covers(self, arena: Arena) -> Bool {
   }
 }
 
+pub spec fn Walk.erased(self) -> Erasures { @report.erased() }
 pub spec fn Walk.broken_headers(self) -> [BrokenHeader] { @report.broken_headers }
 pub spec fn Walk.has_met_no_damage(self) -> Bool { @broken_headers().is_empty() }
 

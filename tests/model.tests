@@ -24,6 +24,7 @@ data Running {
   last_header: Int,
   readable: List<Held>,  // What was live at the start, less any that broke before it was counted.
   broken_ahead: List<BrokenHeader>,
+  erased: List<BrokenHeader>,
 }
 
 type Pair {
@@ -32,6 +33,7 @@ type Pair {
   held: List<Held> = [],
   running: List<Running> = [],
   damage: List<Damage> = [],
+  erased: List<BrokenHeader> = [],
   rng: random.Rng = random.new(0),
 }
 
@@ -54,10 +56,13 @@ fn Pair.take_step(edit self, step: Step) {
 
   // Damage lasts until its header is merged away or overwritten.
   boundaries = @plain.boundaries()
-  @damage.retain(damage => {
-    boundaries.has(damage.header.at)
-      and @heap.memory()[damage.header.at..].starts_with(damage.bytes)
+  erased = @damage.filter(damage => {
+    not boundaries.has(damage.header.at)
+      or not @heap.memory()[damage.header.at..].starts_with(damage.bytes)
   })
+
+  @damage.retain(damage => not erased.has(damage))
+  @erased += erased.map(damage => damage.header).sorted_by(header => header.at)
 
   for running in @running { expect boundaries.has(@heap.position(running.cursor)) }
   for held in @held { expect @heap.bytes(held.block) == held.contents }
@@ -107,6 +112,7 @@ fn Pair.start_census(edit self) {
     last_header: boundaries[boundaries.size - 2],
     readable: @held,
     broken_ahead: @damage.map(damage => damage.header),
+    erased: @erased,
   })
 }
 
@@ -142,7 +148,9 @@ fn Pair.flip_bit(edit self, pick: u8, bit: Size) {
   }
 }
 
+// The census that's started here sees whatever the last steps did.
 fn Pair.finish_all(edit self) {
+  @start_census()
   while @running.pop() is some(running) {
     expect_report(finish(edit @heap, running.cursor), running)
   }
@@ -155,6 +163,7 @@ fn total_of(blocks: [PlainBlock]) -> Total {
 fn expect_report(report: Report, running: Running) {
   readable = running.readable.map(held => held.plain)
   expect report.live == running.live
+  expect report.erased_count == running.erased.size and report.last_erased == running.erased.last()
   expect report.unreadable().blocks == running.live.blocks - readable.size
   expect report.unreadable().bytes == running.live.bytes - total_of(readable).bytes
   for (owner, class), blocks in readable.group_by(
@@ -227,5 +236,20 @@ test "every three changes agree with the plain heap, with a cursor on each heade
     pair.take_step(each(Step.free(pick), :resize(pick, 0), :resize(pick, 40), :allocate(16, 9)))
   }
 
+  pair.finish_all()
+}
+
+test "every change agrees with the plain heap, whichever gaps' headers are broken" {
+  var pair = Pair.new(448)
+  for size in [80, 10, 10, 10, 10, 10, 10] { pair.take_step(:allocate(u16(size), 0)) }
+  for pick in [5, 3, 0] { pair.take_step(:free(u8(pick))) }
+  for gap in [0, 3, 5, 7] {
+    if each(true, false) { pair.take_step(:flip_bit(u8(gap), 0)) }
+  }
+
+  pair.take_step(:start_census)
+  pick = u8(each(0..4))
+  size = u16(each(0, 40, 80, 120))
+  pair.take_step(each(Step.free(pick), :resize(pick, size), :allocate(size, 9)))
   pair.finish_all()
 }
