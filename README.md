@@ -52,7 +52,13 @@ apart, so one may take the other's for its own. Give each of your heaps its own 
 | `live` | The `Total`, in blocks and bytes, of all that was live at the start. |
 | `by_owner(owner)`, `by_size(class)`, `by_owner_and_size(owner, class)` | A part of that total. `size_class(size)` gives a class, of which there's one for each power of two. |
 | `broken_headers` | Each broken header that it met: where, its block's span, and whether that was free. |
+| `erased_count` | How many broken headers had been erased, in the heap's whole life, when the census started. |
+| `last_erased` | The latest of those, as it was just before, or none. Of several in one call, it's the highest. |
 | `unreadable()` | The part of `live` that's under no owner or size, because its headers were broken. |
+
+A free block's broken header is *erased* when an `allocate`, `resize` or `free` overwrites it or merges
+it away. The heap counts those whether or not a census is running. So to find an overrun, look at both
+`broken_headers` and `erased_count`.
 
 ## How it works
 
@@ -68,9 +74,9 @@ stray write can't mislead the allocator, and a cursor can step over a broken hea
 ## What it costs
 
 Allocating, freeing and resizing take time that's logarithmic in the heap's size, plus the copy if a
-block moves. Each running census adds at most four header reads to a call. A census's table takes
-528 bytes of the host's memory for each owner up to the highest that's been used, and is made when it
-starts. After that, a census asks for memory only to list a broken header.
+block moves. A call reads at most four headers, and each running census adds at most four more. A
+census's table takes 528 bytes of the host's memory for each owner up to the highest that's been used,
+and is made when it starts. After that, a census asks for memory only to list a broken header.
 
 These times are from bench/main.stet, on a shared x86-64 server. Blocks are freed at random, so the
 larger heaps mostly wait for memory.
@@ -98,19 +104,23 @@ These hold whatever is written to the heap's memory:
   `WrongHeap` and changes nothing. No other call fails that way.
 - **No cursor is ever left inside a block,** live or free. It's always where a live block starts or
   ends, or at an end of the heap.
-- **A census never changes where an allocation lands.** Starting, advancing or canceling one changes
-  nothing else in the heap. Two heaps that differ only in their censuses return the same block from
-  `allocate` or `resize`, both accept or both refuse a `free`, and still differ only in that way.
+- **A census changes neither where an allocation lands nor what's counted as erased.** Starting,
+  advancing or canceling one changes nothing else in the heap. Two heaps that differ only in their
+  censuses return the same block from `allocate` or `resize`, both accept or both refuse a `free`, and
+  still differ only in that way.
+- **No call makes a broken header vanish without counting it,** and nothing else is counted. A report's
+  `erased_count` and `last_erased` are those of the moment that its census started.
 - `advance` reads no more headers than its budget. With a budget of one or more, it moves the cursor
   forward or finishes the census. No call moves a cursor back, or ends another's census.
-- Each running census adds at most one header read to an `allocate`, three to a `free` and four to a
-  `resize`.
+- An `allocate` reads at most one header, a `free` three and a `resize` four. Each running census adds
+  at most as many again.
 - Each header that a census reads is listed if it's broken, with its true span, and no other is. The
   heap never breaks a header, and nor does a write through `bytes`.
 - A header reads back as it was written. It always fails its checksum if one, two or three of its bits
   flip, or if the damage is all within one of its four 32-bit words.
 - `new`, `allocate`, `resize`, `free` and `advance` always end. They and `bytes` don't panic, unless
-  the stamps or the host's memory run out, or a total overflows 64 bits. Those are checked at run time.
+  the stamps or the host's memory run out, or a total or a count overflows 64 bits. Those are checked
+  at run time.
 
 These hold so long as no header has been *forged,* which means changed through `memory()` into another
 that passes every check. Writing back an old copy of a header can do that by accident. Any number of

@@ -3,11 +3,11 @@
 
 pub module
 
-import ./src/arena { Arena, boundary_is_real, take_stamp }
+import ./src/arena { Arena, boundary_is_real, erases_only, take_stamp }
 import ./src/header
 import ./src/layout { Extent, alignment, counts_a_block, counts_a_merge }
 import ./src/ledger { has_no_room, is_between_blocks, is_first_fit, is_in_class, is_resized_to }
-import ./src/report
+import ./src/report { Erasures }
 import ./src/walk { Walk, is_census_of, stays_accurate }
 
 pub type Offset = layout.Offset
@@ -88,7 +88,7 @@ pub unique type Heap {
 // Returns an empty heap of `capacity` bytes, rounded down to a multiple of 16. Give each of a
 // program's heaps its own `id`, so that it can refuse the others' blocks and cursors.
 pub fn Heap.new(capacity: Capacity, id: HeapId = 0) -> Heap {
-  claim result.arena.id == id, result.arena.erased == report.Erasures {}
+  claim result.arena.id == id, result.arena.erased == Erasures {}
   claim result.arena.ledger.is_empty(), result.arena.memory.size == capacity / 16 * 16
   claim result.is_accurate(), result.is_undamaged()
   claim never panics
@@ -108,14 +108,17 @@ pub fn Heap.allocate(edit self, size: Size, owner: Owner) -> Block fails OutOfMe
 
   claim if succeeds { @arena.has_added(was, was.ledger, result, size, owner) }
   claim @arena.keeps_bytes(was, was.ledger)
-  claim header.Header.read.calls.size <= old @censuses.size
-  claim never panics except [take_stamp, Total.plus]
+  claim header.Header.read.calls.size <= 1 + old @censuses.size
+  claim never panics except [take_stamp, Total.plus, Erasures.followed_by]
   claim terminates
 
   gap = @arena.find_gap(size)
   proof counts_a_block(was.layout, gap)
   @settle(gap)
-  @arena.place(gap, size, owner)
+  @arena.count_erasure(gap)
+  block = @arena.place(gap, size, owner)
+  proof erases_only(was, @arena, gap.start, gap.start, gap.start, was.memory.size)
+  block
 }
 
 pub fn Heap.free(edit self, block: Block) fails WrongHeap | BadBlock {
@@ -127,15 +130,17 @@ pub fn Heap.free(edit self, block: Block) fails WrongHeap | BadBlock {
   claim if was.is_sound() { succeeds == was.accepts(block) }
   claim if was.is_sound() and succeeds { @arena.has_retired(block) }
   claim @arena.keeps_bytes(was, others)
-  claim header.Header.read.calls.size <= 1 + 3 * old @censuses.size
-  claim never panics except [Total.plus, Total.minus]
+  claim header.Header.read.calls.size <= 3 + 3 * old @censuses.size
+  claim never panics except [Total.plus, Total.minus, Erasures.followed_by]
   claim terminates
 
   found = @arena.locate(block)
   merged = @arena.layout.with_free_neighbors(found.extent)
   proof counts_a_merge(was.layout, found.extent, merged)
   @settle(merged)
+  @arena.count_merge_erasures(found.extent, merged)
   @arena.release(found, merged)
+  proof erases_only(was, @arena, merged.start, found.extent.end, merged.start, was.memory.size)
 }
 
 // Changes a block's size, and keeps its owner and as many of its bytes as fit. It moves only if it
@@ -175,9 +180,9 @@ pub fn Heap.resize(edit self, block: Block, size: Size) -> Block
 
   claim @arena.keeps_bytes(was, others)
 
-  // It reads the block's own header. Each census may read that, its two neighbors' and the gap's.
-  claim header.Header.read.calls.size <= 1 + 4 * old @censuses.size
-  claim never panics except [take_stamp, Total.plus, Total.minus]
+  // It may read the block's own header, its two neighbors' and the gap's, and so may each census.
+  claim header.Header.read.calls.size <= 4 + 4 * old @censuses.size
+  claim never panics except [take_stamp, Total.plus, Total.minus, Erasures.followed_by]
   claim terminates
 
   found = @arena.locate(block)

@@ -131,6 +131,23 @@ pub inline fn Arena.find_gap(self, size: Size) -> Extent fails OutOfMemory {
   gap else fail OutOfMemory { size }
 }
 
+// Counts a gap's header if it's broken. This has to be called just before the header is overwritten
+// or merged away, and for one call's gaps, from the lowest up.
+pub inline fn Arena.count_erasure(edit self, gap: Extent) {
+  if @header_of(gap) is none {
+    @erased = @erased.followed_by(BrokenHeader { at: gap.start, span: gap.size(), is_free: true })
+  }
+}
+
+// The same, for the gaps that `block` is about to be merged with.
+pub inline fn Arena.count_merge_erasures(edit self, block: Extent, merged: Extent) {
+  if merged.start < block.start {
+    @count_erasure(Extent { start: merged.start, end: block.start })
+  }
+
+  if block.end < merged.end { @count_erasure(Extent { start: block.end, end: merged.end }) }
+}
+
 // Puts a new block at the start of a free one.
 pub inline fn Arena.place(edit self, gap: Extent, size: Size, owner: Owner) -> Block {
   proved require @layout.is_gap(gap), @layout.has_merged_gaps_except(gap.start)
@@ -139,6 +156,7 @@ pub inline fn Arena.place(edit self, gap: Extent, size: Size, owner: Owner) -> B
   claim @layout.has_merged_gaps(), result.start == gap.start
   claim @has_added(old self, old @ledger, result, size, owner), @has_no_new_damage(old self)
   claim @keeps_bytes(old self, old @ledger), @keeps_contents(old self, gap.start, gap.start, size)
+  claim @has_rewritten(old self, gap)
   claim never panics except [take_stamp, Total.plus]
 
   span = span_of(size)
@@ -169,6 +187,7 @@ pub inline fn Arena.release(edit self, block: Located, merged: Extent) {
   claim identical(@ledger, (old @ledger).without(block.extent.start))
   claim @next_stamp == old @next_stamp
   claim @has_no_new_damage(old self), @keeps_bytes(old self, @ledger)
+  claim @has_rewritten(old self, merged)
   claim @keeps_contents(old self, block.extent.start, block.extent.start, block.header.size)
   claim never panics except [Total.minus]
 
@@ -213,11 +232,21 @@ pub fn Arena.resize(edit self, block: Located, plan: ResizePlan, size: Size) -> 
   claim @has_no_new_damage(old self), @keeps_bytes(old self, others)
   claim @keeps_contents(old self, block.extent.start, result.start, min(block.header.size, size))
   claim result.start == plan.gap.start
-  claim never panics except [take_stamp, Total.plus, Total.minus]
+  claim @has_counted_erasures(old self), Header.read.calls.size <= 3
+  claim every at: Offset {
+    @is_broken(at)
+      == ((old self).is_broken(at) and not plan.vacated.has(at) and not plan.gap.has(at))
+  }
+
+  claim never panics except [take_stamp, Total.plus, Total.minus, Erasures.followed_by]
   claim @layout.has_merged_gaps(), @layout.capacity == old @layout.capacity
   claim every at: Offset {
     if (old @layout).is_boundary(at) and not plan.vacated.surrounds(at) { @layout.is_boundary(at) }
   }
+
+  if plan.gap.start < plan.vacated.start { @count_erasure(plan.gap) }
+  @count_merge_erasures(block.extent, plan.vacated)
+  if plan.gap.start > plan.vacated.start { @count_erasure(plan.gap) }
 
   @release(block, plan.vacated)
   spec released = self
@@ -230,7 +259,16 @@ pub fn Arena.resize(edit self, block: Located, plan: ResizePlan, size: Size) -> 
     proof contents_are_no_header(released, self, plan.gap)
   }
 
-  @place(plan.gap, size, block.header.owner)
+  resized = @place(plan.gap, size, block.header.owner)
+  proof erases_only(
+    old self,
+    self,
+    plan.vacated.start,
+    block.extent.end,
+    plan.gap.start,
+    @memory.size,
+  )
+  resized
 }
 
 // This is a function of its own so that a claim can name its panic.

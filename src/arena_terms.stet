@@ -67,6 +67,13 @@ pub spec fn Arena.has_no_new_damage(self, earlier: Arena) -> Bool {
     and every at: Offset { earlier.is_broken(at) or not @is_broken(at) }
 }
 
+// Whether no header in `run` is broken now, and every other is as broken or as whole as it was.
+pub spec fn Arena.has_rewritten(self, earlier: Arena, run: Extent) -> Bool {
+  every at: Offset {
+    @is_broken(at) == (earlier.is_broken(at) and not run.has(at))
+  }
+}
+
 // Whether the header here was broken in an earlier arena, and is now whole or gone.
 pub spec fn Arena.has_erased(self, earlier: Arena, at: Int) -> Bool {
   Offset.of(at) is some(start) and earlier.is_broken(start) and not @is_broken(start)

@@ -33,6 +33,10 @@ pub data BrokenHeader { at: Offset, span: Int, is_free: Bool }
 // latest. Of several in one call, that's the highest.
 pub data Erasures { count: Int = 0, last: BrokenHeader? = none }
 
+pub fn Erasures.followed_by(self, header: BrokenHeader) -> Erasures {
+  Erasures { count: @count + 1, last: header }
+}
+
 pub type Report {
   pub readonly live: Total,  // All that was live when the census started.
   pub readonly broken_headers: List<BrokenHeader> = [],  // In the order that they were met.

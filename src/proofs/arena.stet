@@ -87,6 +87,7 @@ pub proof fn contents_are_no_header(before: Arena, after: Arena, block: Extent) 
     after.live == before.live
   require before.layout.is_block(block)
   require is_same_outside(after.memory, before.memory, block.start + header_size, block.end)
+  claim every at: Offset { after.is_broken(at) == before.is_broken(at) }
   claim after.has_no_new_damage(before),
     after.keeps_bytes(before, before.ledger.without(block.start))
 
@@ -102,4 +103,19 @@ pub proof fn boundary_is_real(arena: Arena, at: Offset) {
     previous = arena.layout.start_of(at - 1)
     prove arena.ledger.has(previous) or arena.ledger.has(at)
   }
+}
+
+// If only three headers can have been erased, counting them needs a look at just those three.
+pub proof fn erases_only(before: Arena, after: Arena, a: Int, b: Int, c: Int, end: Int) {
+  require every at: Offset {
+    at == a or at == b or at == c or not after.has_erased(before, at)
+  }
+
+  decreases end
+  claim after.erased_below(before, end)
+    == Int(a < end and after.has_erased(before, a))
+      + Int(b < end and b != a and after.has_erased(before, b))
+      + Int(c < end and c != a and c != b and after.has_erased(before, c))
+
+  if end > 0 { erases_only(before, after, a, b, c, end - 1) }
 }
