@@ -114,6 +114,9 @@ These hold whatever is written to the heap's memory:
   forward or finishes the census. No call moves a cursor back, or ends another's census.
 - An `allocate` reads at most one header, a `free` three and a `resize` four. Each running census adds
   at most as many again.
+- **A census lists each header that was broken at its start exactly once,** even if it's erased
+  meanwhile, unless a write through `memory()` repairs it. It lists a header again only if that was
+  rewritten and has broken again.
 - Each header that a census reads is listed if it's broken, with its true span, and no other is. The
   heap never breaks a header, and nor does a write through `bytes`.
 - A header reads back as it was written. It always fails its checksum if one, two or three of its bits
@@ -139,8 +142,6 @@ a minute of processor time.
 
 ## What's only tested
 
-- A census reads every header that it should, when no count depends on it: a free block's broken header
-  is reported before it's overwritten, and no broken header is listed twice.
 - A header fails its checksum if four, five or six of its bits flip, or any run of them is inverted.
 - Which of `:stale` and `:broken_header` a caller gets, and the failures' messages.
 - `start_census`, `cancel_census`, `position`, `memory` and a `Report`'s calls don't panic. Their

@@ -8,7 +8,7 @@ import ./src/header
 import ./src/layout { Extent, alignment, counts_a_block, counts_a_merge }
 import ./src/ledger { has_no_room, is_between_blocks, is_first_fit, is_in_class, is_resized_to }
 import ./src/report { Erasures }
-import ./src/walk { Walk, is_census_of, stays_accurate }
+import ./src/walk { Walk, has_listed_what_was_due, is_census_of, stays_accurate }
 
 pub type Offset = layout.Offset
 pub type HeapId = arena.HeapId
@@ -66,7 +66,8 @@ pub unique type Heap {
     (if (old self).is_accurate() { @is_accurate() })
       and if (old self).is_undamaged() { @is_undamaged() }
   }
-  // A census goes on until it's finished or canceled, and never goes back.
+  // A census goes on until it's finished or canceled, and never goes back. No call makes it miss a
+  // broken header, or list one twice.
   claim every pub method except [bytes, memory, advance, cancel_census] {
     every cursor: Cursor { @keeps_census(old self, cursor) }
   }
@@ -219,7 +220,12 @@ pub fn Heap.start_census(edit self) -> Cursor {
   claim header.Header.read never called
   claim @has_same_blocks(old self), (old self).walk_of(result) is none, @owns(result)
   claim @walk_of(result) is some(walk) and identical(walk.live_at_start, @arena.ledger)
-  claim @walk_of(result)?.erased() == @arena.erased
+
+  // It has the headers that are already erased, and is to list each that's still broken once.
+  claim @walk_of(result) is some(walk) and walk.erased() == @arena.erased and every at: Offset {
+    walk.times_due(@arena, at) == Int(@arena.is_broken(at))
+      and if @arena.is_broken(at) { walk.will_reach(at) }
+  }
 
   cursor = Cursor { heap_id: @arena.id, number: @censuses_started }
   @censuses_started += 1
@@ -248,11 +254,12 @@ pub fn Heap.advance(edit self, cursor: Cursor, budget: Size) -> Report?
       @walk_of(cursor) is none
         and report.erased_count == was.erased().count
         and report.last_erased == was.erased().last
+        and has_listed_what_was_due(report, was, @arena)
         and (if (old self).is_accurate() { is_census_of(report, was.live_at_start) })
         and if (old self).is_undamaged() { report.broken_headers.is_empty() }
     } else {
       @walk_of(cursor) is some(now)
-        and now.continues(was)
+        and @keeps_census(old self, cursor)
         and was.position + budget <= now.position < @arena.memory.size
     }
   }
@@ -319,7 +326,9 @@ spec fn Heap.walk_of(self, cursor: Cursor) -> Walk? {
 
 spec fn Heap.keeps_census(self, earlier: Heap, cursor: Cursor) -> Bool {
   was = earlier.walk_of(cursor) else return true
-  @walk_of(cursor) is some(now) and now.continues(was)
+  @walk_of(cursor) is some(now) and now.continues(was) and every at: Offset {
+    now.times_due(@arena, at) == was.times_due(earlier.arena, at)
+  }
 }
 
 // Whether no header is forged, and every running census is on its way to the right answer.
@@ -335,6 +344,9 @@ internal spec fn Heap.is_undamaged(self) -> Bool {
 spec fn Census.has_settled(self, earlier: Census, arena: Arena, run: Extent) -> Bool {
   @cursor == earlier.cursor
     and @walk.continues(earlier.walk)
+    and @walk.position
+      == if run.has(earlier.walk.position) { run.end } else { earlier.walk.position }
+    and @walk.has_listed(earlier.walk, arena, max(run.start, earlier.walk.position), run.end)
     and (if arena.is_intact() and earlier.walk.has_met_no_damage() { @walk.has_met_no_damage() })
     and if arena.is_sound() and earlier.walk.is_accurate(arena) {
       @walk.is_accurate_without(arena, run.start, run.end)

@@ -19,10 +19,11 @@ pub fn read_block(heap: Heap, block: Block) -> List<u8> {
   copy heap.bytes(block)
 }
 
-// Whatever is written to a block, it damages no header and changes no other block.
+// Whatever is written to a block, it damages or mends no header, and changes no other block.
 pub fn write_block(edit heap: Heap, block: Block, contents: [u8]) {
   spec others = (old heap).arena.ledger.without(block.header_start())
   claim heap.arena.has_no_new_damage(old heap.arena), heap.arena.keeps_bytes(old heap.arena, others)
+  claim every at: Offset { heap.arena.is_broken(at) == (old heap).arena.is_broken(at) }
   claim identical(heap.arena.ledger, (old heap).arena.ledger)
   claim if (old heap).is_accurate() { heap.is_accurate() }
   claim if (old heap).is_undamaged() { heap.is_undamaged() }

@@ -72,11 +72,33 @@ pub spec fn Walk.covers(self, arena: Arena) -> Bool {
   }
 }
 
+pub spec fn Walk.will_reach(self, at: Offset) -> Bool { at <= @last_header }
 pub spec fn Walk.erased(self) -> Erasures { @report.erased() }
 pub spec fn Walk.broken_headers(self) -> [BrokenHeader] { @report.broken_headers }
 pub spec fn Walk.has_met_no_damage(self) -> Bool { @broken_headers().is_empty() }
 
-// Whether its list of broken headers has gained just those from `start` up to `end`.
+// The number of times that a list has the header at `at`.
+pub spec fn times_listed(listed: [BrokenHeader], at: Offset) -> Int {
+  listed.count(header => header.at == at)
+}
+
+// The same for the walk's list, if it were to read every header that's ahead of it.
+pub spec fn Walk.times_due(self, arena: Arena, at: Offset) -> Int {
+  times_listed(@broken_headers(), at) + Int(at >= @position and arena.is_broken(at))
+}
+
+// Whether a report lists each header as often as was due. It may leave out one that's higher than
+// any that there was at its start.
+pub spec fn has_listed_what_was_due(report: Report, walk: Walk, arena: Arena) -> Bool {
+  every at: Offset {
+    times_listed(report.broken_headers, at) <= walk.times_due(arena, at)
+      and if walk.will_reach(at) {
+        times_listed(report.broken_headers, at) == walk.times_due(arena, at)
+      }
+  }
+}
+
+// Whether its list of broken headers has gained just those from `start` up to `end`, once each.
 pub spec fn Walk.has_listed(self, earlier: Walk, arena: Arena, start: Int, end: Int) -> Bool {
   (listed, before) = (@report.broken_headers, earlier.report.broken_headers)
   (every header in before { listed.has(header) })
@@ -88,8 +110,7 @@ pub spec fn Walk.has_listed(self, earlier: Walk, arena: Arena, start: Int, end: 
           and header.is_free == arena.layout.starts_gap(header.at))
     })
     and every at: Offset {
-      if start <= at < end and arena.is_broken(at) {
-        any header in listed { header.at == at }
-      }
+      times_listed(listed, at)
+        == times_listed(before, at) + Int(start <= at < end and arena.is_broken(at))
     }
 }

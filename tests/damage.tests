@@ -91,3 +91,11 @@ test "a block that looks like headers inside isn't walked into" {
   expect report.broken_headers == [BrokenHeader { at: 0, span: 128, is_free: false }]
   expect report.unreadable() == report.live
 }
+
+test "a large block's broken header is listed once" {
+  var heap = Heap.new(1 << 20)
+  _ = heap.allocate(100_000, 0)
+  heap.memory()[0] ^= 1
+  expect take_census(edit heap).broken_headers
+    == [BrokenHeader { at: 0, span: 100_016, is_free: false }]
+}
