@@ -119,11 +119,12 @@ These hold whatever is written to the heap's memory:
   rewritten and has broken again.
 - Each header that a census reads is listed if it's broken, with its true span, and no other is. The
   heap never breaks a header, and nor does a write through `bytes`.
+- `memory` lends all of the heap.
 - A header reads back as it was written. It always fails its checksum if one, two or three of its bits
   flip, or if the damage is all within one of its four 32-bit words.
-- `new`, `allocate`, `resize`, `free` and `advance` always end. They and `bytes` don't panic, unless
-  the stamps or the host's memory run out, or a total or a count overflows 64 bits. Those are checked
-  at run time.
+- `new`, `allocate`, `resize`, `free` and `advance` always end. They, `bytes` and `memory` don't panic,
+  unless the stamps or the host's memory run out, or a total or a count overflows 64 bits. Those are
+  checked at run time.
 
 These hold so long as no header has been *forged,* which means changed through `memory()` into another
 that passes every check. Writing back an old copy of a header can do that by accident. Any number of
@@ -144,8 +145,8 @@ a minute of processor time.
 
 - A header fails its checksum if four, five or six of its bits flip, or any run of them is inverted.
 - Which of `:stale` and `:broken_header` a caller gets, and the failures' messages.
-- `start_census`, `cancel_census`, `position`, `memory` and a `Report`'s calls don't panic. Their
-  indexes and sums are proved safe or checked at run time.
+- `start_census`, `cancel_census`, `position` and a `Report`'s calls don't panic. Their indexes and
+  sums are proved safe or checked at run time.
 
 The tests also compare the heap with a plain list of blocks, through random calls, overlapping censuses
 and flipped bits, and try each of a stamp's 56 bits. Scripts run a heap of the largest size, and one

@@ -36,6 +36,14 @@ pub fn write_block(edit heap: Heap, block: Block, contents: [u8]) {
   )
 }
 
+// `memory` lends all of the heap.
+pub fn read_memory(heap: Heap) -> List<u8> {
+  claim result == heap.arena.memory
+  claim never panics
+
+  copy heap.memory()
+}
+
 // A stray write can break any number of headers. Unless it forges one, the censuses stay accurate.
 pub fn write_anywhere(edit heap: Heap, contents: [u8]) {
   claim identical(heap.arena.ledger, (old heap).arena.ledger)

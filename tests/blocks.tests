@@ -14,6 +14,11 @@ test "a block's bytes can be changed in place" {
   expect heap.memory()[block.offset()..][..5] == "hello".bytes
 }
 
+test "memory lends the whole of a large heap" {
+  heap = Heap.new(2_097_159)
+  expect heap.memory().size == 2_097_152
+}
+
 test "one block can take the whole heap, and no more" {
   var heap = Heap.new(each(1024, 1039))
   size = each(1009, 1 << 32, 1 << 56)
