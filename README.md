@@ -143,6 +143,8 @@ a minute of processor time.
 
 ## What's only tested
 
+- A running census asks for memory only to list a broken header, and counting erased ones asks for
+  none. Tests count the bytes that calls ask for, in heaps of up to a million blocks.
 - A header fails its checksum if four, five or six of its bits flip, or any run of them is inverted.
 - Which of `:stale` and `:broken_header` a caller gets, and the failures' messages.
 - `start_census`, `cancel_census`, `position` and a `Report`'s calls don't panic. Their indexes and
@@ -152,5 +154,4 @@ The tests also compare the heap with a plain list of blocks, through random call
 and flipped bits, and try each of a stamp's 56 bits. Scripts run a heap of the largest size, and one
 that has used 2^24 stamps.
 
-Nothing checks that calls take logarithmic time, or that a running census asks for no memory beyond
-its table and its list of broken headers.
+Nothing checks that calls take logarithmic time.
