@@ -1,7 +1,7 @@
 // Runs the largest heap there can be, where offsets and sizes need all of their 32 bits. Most of
 // its bytes are never touched, so it needs far less than 4 GiB.
 
-import census { Block, Cursor, Heap, Report, Total }
+import census { Block, BrokenHeader, Cursor, Heap, Report, Total }
 import random
 
 const capacity = (1 << 32) - 16
@@ -24,6 +24,20 @@ fn check_extremes(edit heap: Heap) {
   check(total == Total { blocks: 1, bytes: capacity - 16 }, "the largest block is counted")
   heap.free(shrunk)
   heap.free(top)
+}
+
+// The first header has the longest span there can be, and the second the highest offset.
+fn check_erasures(edit heap: Heap) {
+  heap.memory()[0] ^= 1
+  block = heap.allocate(capacity - 32, 0)
+  longest = BrokenHeader { at: 0, span: capacity, is_free: true }
+  check(finish(edit heap, heap.start_census()).last_erased == longest, "the span is kept")
+
+  heap.memory()[capacity - 1] ^= 1
+  heap.free(block)
+  report = finish(edit heap, heap.start_census())
+  highest = BrokenHeader { at: capacity - 16, span: 16, is_free: true }
+  check(report.erased_count == 2 and report.last_erased == highest, "the offset is kept")
 }
 
 data Held { block: Block, size: Size, owner: u8 }
@@ -65,7 +79,8 @@ fn check_turnover(edit heap: Heap) {
 }
 
 fn main() {
-  var heap = Heap.new(capacity + 15)
+  var heap = Heap.new(capacity + 15, id: 255)
   check_extremes(edit heap)
+  check_erasures(edit heap)
   check_turnover(edit heap)
 }
