@@ -1,16 +1,7 @@
 # Notes
 
 ## Open questions about the spec
-- **"Totals by owner and size"** could mean two lists or one table. A report has the table, an owner
-  by a size class, and can add it up either way. A size class is a power of two.
-- **A live block whose header is broken** has no owner or size that can be trusted. A census lists
-  its header as broken, and counts it as unreadable and not under any owner. It can't be freed,
-  resized or read by its `Block`, so it keeps its place for good, and every later census reports it.
-  Should there be a call that frees it? That would need each block's size kept outside the heap.
-- **Should an old header that's put back be noticed?** It passes if the block there now has the same
-  span and is live or free as the old one was, as when a driver writes back a stale copy of memory.
-  The old `Block` then works in place of the new one. Freeing or resizing it can put `live` wrong for
-  good, even below zero. Noticing it would need each block's stamp kept outside the heap.
+None.
 
 ## Rules that must always hold
 1. A census counts every block that was live at its start exactly once, at the size it had then, and
@@ -28,7 +19,19 @@
 9. A heap never acts on a block or cursor from a heap with a different id.
 10. Counting erased headers adds at most three header reads to a call, and asks for no memory.
 
+Rules 1 and 7 assume that no header is *forged,* which means changed into another that passes every
+check. So do rule 5, for the bytes that a resize moves, and rule 8, for memory. A forged header doesn't
+count as broken, so rule 6 says nothing of it. The rest hold whatever is written to the heap.
+
 ## Other rules
+- A report's totals are one table, of owner by size class, which it can add up either way. A size class
+  is a power of two.
+- A live block whose header is broken stays unreadable and keeps its place, since nothing shows that a
+  `Block` is its own. It can't be freed, resized or read, and every census lists its header.
+- An old header that's put back may go unnoticed, since keeping every stamp twice costs too much
+  memory. It passes if the block there now has the same span, and is live or free as the old one was.
+  A live one is then forged: the old `Block` works in place of the new one, and freeing or resizing it
+  can put `live` wrong for good.
 - A block takes its size rounded up to 16, plus its header, and its offset is a multiple of 16. A
   size of 0 is allowed. A report's bytes are the sizes that were asked for.
 - A new block's bytes, and those that a resize adds, aren't cleared.
@@ -38,5 +41,5 @@
 - A resize that doesn't move rewrites the header of a gap just after the block, and so erases it if
   it's broken, even if the block's span stays the same. It leaves a gap just before the block alone.
 - Free blocks' headers and newer blocks' headers use up a census's budget too.
-- The checksum is against accidents, so a header that's made on purpose can pass it.
+- The checksum is against accidents, so a header can also be forged on purpose.
 - The stamps last for 2^56 - 2 allocations and resizes, and the next one panics.
