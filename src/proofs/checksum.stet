@@ -71,6 +71,8 @@ proof fn one_bit_spreads(word: u32) {
 proof fn each_bit_spreads(bit: Int) {
   require 0 <= bit < 32
   claim shifted(u32(1) << bit, 32).count_ones() > 1 by { cases bit }
+
+  // The same for a bit that's two words from the checksum, and then three.
   claim shifted(shifted(u32(1) << bit, 32), 32).count_ones() > 1 by { cases bit }
   claim shifted(shifted(shifted(u32(1) << bit, 32), 32), 32).count_ones() > 1 by { cases bit }
 }

@@ -308,7 +308,7 @@ pub proof fn one_block_less(layout: Layout, start: Int, end: Int) {
   require layout.is_boundary(start), start < end
   claim layout.blocks_between(start, end) == 1 + layout.blocks_between(layout.end_of(start), end)
 
-  fewer_blocks_later(layout, start + 1, layout.end_of(start), end)
+  fewer_blocks_later(layout, start + 1, layout.end_of(start), end)  // None starts inside this one.
 }
 
 pub proof fn counts_a_block(layout: Layout, block: Extent) {
@@ -322,6 +322,7 @@ pub proof fn counts_a_merge(layout: Layout, block: Extent, merged: Extent) {
   require layout.is_valid(), layout.can_merge(block, merged)
   claim layout.blocks_between(merged.start, merged.end) <= 3
 
+  // The gap before the block, if there is one.
   if merged.start < block.start { one_block_less(layout, merged.start, merged.end) }
   one_block_less(layout, block.start, merged.end)  // The block itself, between its neighbors.
   if block.end < merged.end { one_block_less(layout, block.end, merged.end) }
