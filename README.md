@@ -74,7 +74,7 @@ stray write can't mislead the allocator, and a cursor can step over a broken hea
 ## What it costs
 
 Allocating, freeing and resizing take time that's logarithmic in the heap's size, plus the copy if a
-block moves. A call reads at most four headers, and each running census adds at most four more. A
+block moves. They read at most four headers, and each running census adds at most four more. A
 census's table takes 528 bytes of the host's memory for each owner up to the highest that's been used,
 and is made when it starts. After that, a census asks for memory only to list a broken header.
 
@@ -101,7 +101,7 @@ These hold whatever is written to the heap's memory:
   block moves only if it doesn't fit where it is. An `allocate`, `resize` or `free` that fails
   changes nothing.
 - **A heap never acts on a block or cursor from a heap with a different id.** The call fails with
-  `WrongHeap` and changes nothing. No other call fails that way.
+  `WrongHeap` and changes nothing. A heap's own blocks and cursors never get that failure.
 - **No cursor is ever left inside a block,** live or free. It's always where a live block starts or
   ends, or at an end of the heap.
 - **A census changes neither where an allocation lands nor what's counted as erased.** Starting,
