@@ -16,12 +16,21 @@ None.
 7. A `Block` that was freed or resized never names another block, however old the heap is.
 8. Each running census adds at most four header reads to a call, and asks for memory only to list a
    broken header.
-9. A heap never acts on a block or cursor from a heap with a different id.
+9. A heap never acts on a block, cursor or mark from a heap with a different id.
 10. Counting erased headers adds at most three header reads to a call, and asks for no memory.
+11. A search counts each survivor whose header it can read exactly once, lists just the oldest of them
+    in order, and counts and lists nothing else, whatever the budgets and whatever I allocate, resize
+    or free meanwhile.
+12. A listed handle never names another block.
+13. Every rule for a census holds for a search too.
+14. A search reads no more headers than a plain census would. It asks for its memory when it starts,
+    and needs no more for a fuller heap.
+15. Taking a mark changes nothing, reads no header and asks for no memory. Marks never expire.
 
-Rules 1 and 7 assume that no header is *forged,* which means changed into another that passes every
-check. So do rule 5, for the bytes that a resize moves, and rule 8, for memory. A forged header doesn't
-count as broken, so rule 6 says nothing of it. The rest hold whatever is written to the heap.
+Rules 1, 7, 11 and 12 assume that no header is *forged,* which means changed into another that passes
+every check. So do rule 5, for the bytes that a resize moves, and rules 8 and 14, for memory. A forged
+header doesn't count as broken, so rule 6 says nothing of it. The rest hold whatever is written to the
+heap.
 
 ## Other rules
 - A report's totals are one table, of owner by size class, which it can add up either way. A size class
@@ -41,5 +50,9 @@ count as broken, so rule 6 says nothing of it. The rest hold whatever is written
 - A resize that doesn't move rewrites the header of a gap just after the block, and so erases it if
   it's broken, even if the block's span stays the same. It leaves a gap just before the block alone.
 - Free blocks' headers and newer blocks' headers use up a census's budget too.
+- A search's limit outside 0 to 1,000 is the caller's mistake, and panics, as a bad capacity does.
+- A mark from another heap with the same id is taken for this heap's, and may be in its future. As a
+  second mark, it then finds no block that's newer than the search. As a first mark with no second,
+  it's out of order.
 - The checksum is against accidents, so a header can also be forged on purpose.
 - The stamps last for 2^56 - 2 allocations and resizes, and the next one panics.
