@@ -8,6 +8,7 @@ import ./src/header
 import ./src/layout { Extent, alignment, counts_a_block, counts_a_merge }
 import ./src/ledger { has_no_room, is_between_blocks, is_first_fit, is_in_class, is_resized_to }
 import ./src/report { Erasures }
+import ./src/tally
 import ./src/walk { Walk, has_listed_what_was_due, is_census_of, stays_accurate }
 
 pub type Offset = layout.Offset
@@ -18,17 +19,17 @@ pub type OutOfMemory = arena.OutOfMemory
 pub type BadBlock = arena.BadBlock
 pub type WrongHeap = arena.WrongHeap
 pub type Report = report.Report
-pub type Total = report.Total
+pub type Total = tally.Total
 pub type BrokenHeader = report.BrokenHeader
-pub type SizeClass = report.SizeClass
+pub type SizeClass = tally.SizeClass
 
-pub const size_class_count = report.size_class_count
+pub const size_class_count = tally.size_class_count
 
 // Returns the class that a report puts a block of this size in.
 pub fn size_class(size: u32) -> SizeClass {
   claim is_in_class(size, result)
 
-  report.size_class(size)
+  tally.size_class(size)
 }
 
 // A heap needs room for one header, and its offsets have 32 bits.

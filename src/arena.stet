@@ -14,7 +14,8 @@ import ./ledger {
   Ledger, end_of_block, has_no_room, has_room, is_between_blocks, is_first_fit, is_resized_to,
   is_total_of,
 }
-import ./report { BrokenHeader, Erasures, Total }
+import ./report { BrokenHeader, Erasures }
+import ./tally { Total }
 
 // The caller's name for a heap. Heaps with the same id can't be told apart.
 pub type HeapId = Int where 0 <= it <= 255

@@ -5,7 +5,7 @@
 
 import ./header { Header }
 import ./layout { Offset }
-import ./report { SizeClass, Total }
+import ./tally { SizeClass, Total }
 
 pub type Ledger = SpecMap<Offset, Header>
 

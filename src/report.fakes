@@ -1,2 +1,4 @@
+import ./tally
+
 // Returns how many owners a report's table has room for.
-pub fn rows_in(report: Report) -> Size { report.rows.size }
+pub fn rows_in(report: Report) -> Size { tally.rows_in(report.tally) }

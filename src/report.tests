@@ -2,17 +2,6 @@ fn Report.count_block(edit self, owner: Owner, size: u32) {
   @count(0, Header { stamp: 1, owner, size })
 }
 
-test size_class {
-  0           => 0
-  1           => 1
-  2           => 2
-  3           => 2
-  4           => 3
-  1023        => 10
-  1024        => 11
-  0xffff_ffff => 32
-}
-
 test "blocks add up by owner, by size and by both" {
   var report = Report.new(Total { blocks: 5, bytes: 1000 }, Erasures {}, 255)
   report.count_block(0, 0)
