@@ -14,6 +14,7 @@ import ./src/walk { Walk, has_listed_what_was_due, is_census_of, stays_accurate 
 pub type Offset = layout.Offset
 pub type HeapId = arena.HeapId
 pub type Block = arena.Block
+pub type Mark = arena.Mark
 pub type Owner = header.Owner
 pub type OutOfMemory = arena.OutOfMemory
 pub type BadBlock = arena.BadBlock
@@ -88,7 +89,7 @@ pub unique type Heap {
   }
 
 // Returns an empty heap of `capacity` bytes, rounded down to a multiple of 16. Give each of a
-// program's heaps its own `id`, so that it can refuse the others' blocks and cursors.
+// program's heaps its own `id`, so that it can refuse the others' blocks, cursors and marks.
 pub fn Heap.new(capacity: Capacity, id: HeapId = 0) -> Heap {
   claim result.arena.id == id, result.arena.erased == Erasures {}
   claim result.arena.ledger.is_empty(), result.arena.memory.size == capacity / 16 * 16
@@ -214,6 +215,16 @@ pub fn Heap.bytes(self, block: Block) -> edit [u8] fails WrongHeap | BadBlock {
 // Returns all of the heap's bytes, for a driver that works by offsets. A write that strays outside
 // its block can break a header.
 pub fn Heap.memory(self) -> edit [u8] { @arena.bytes_in(0, @arena.memory.size) }
+
+// Names this moment, for good. Two marks of a heap are equal if no block was made between them. A
+// block is made by the `allocate` or `resize` that returns it.
+pub fn Heap.mark(self) -> Mark {
+  claim header.Header.read never called
+  claim never allocates
+  claim never panics
+
+  @arena.mark()
+}
 
 // Starts a census of the blocks that are live now. Any number can run at once, but each one adds a
 // little to every allocation, resize and free until it has finished or been canceled.

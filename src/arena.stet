@@ -24,11 +24,18 @@ pub type HeapId = Int where 0 <= it <= 255
 // The id and the start are narrow, so that a Block takes 16 bytes.
 pub type Block { heap_id: u8, start: u32, stamp: Stamp }
 
+Block is Equal
+
 // The block's key in a ledger.
 pub spec fn Block.header_start(self) -> Offset { @start }
 
 // Returns where the block's bytes are in the heap's memory. Its header is the 16 bytes before.
 pub fn Block.offset(self) -> Int { @start + header_size }
+
+// Names a moment in a heap's life, by the stamp that the next block to be made would take.
+pub type Mark { internal readonly heap_id: HeapId, internal readonly next_stamp: Stamp }
+
+Mark is Equal
 
 // No free block has room for this many bytes.
 pub data OutOfMemory { size: Size }
@@ -37,7 +44,7 @@ OutOfMemory is Shown {
   fn text(self) -> Text { "the heap has no room for {@size} bytes" }
 }
 
-// A block or a cursor came from a heap with a different id.
+// A block, a cursor or a mark came from a heap with a different id.
 pub data WrongHeap {}
 
 WrongHeap is Shown {
@@ -89,6 +96,8 @@ pub fn Arena.new(capacity: Offset, id: HeapId) -> Arena {
   write_free_header(edit memory, Extent { start: 0, end: capacity })
   Arena { id, memory, layout: Layout.new(capacity) }
 }
+
+pub fn Arena.mark(self) -> Mark { Mark { heap_id: @id, next_stamp: @next_stamp } }
 
 // Lends the bytes from `start` up to `end`.
 pub fn Arena.bytes_in(self, start: Size, end: Size) -> edit [u8] { @memory[start..end] }
