@@ -8,6 +8,7 @@ import ./src/header
 import ./src/layout { Extent, alignment, counts_a_block, counts_a_merge }
 import ./src/ledger { has_no_room, is_between_blocks, is_first_fit, is_in_class, is_resized_to }
 import ./src/report { Erasures }
+import ./src/search { Query }
 import ./src/tally
 import ./src/walk { Walk, has_listed_what_was_due, is_census_of, stays_accurate }
 
@@ -20,6 +21,8 @@ pub type OutOfMemory = arena.OutOfMemory
 pub type BadBlock = arena.BadBlock
 pub type WrongHeap = arena.WrongHeap
 pub type Report = report.Report
+pub type Survivors = search.Survivors
+pub type MarksOutOfOrder = search.MarksOutOfOrder
 pub type Total = tally.Total
 pub type BrokenHeader = report.BrokenHeader
 pub type SizeClass = tally.SizeClass
@@ -239,10 +242,22 @@ pub fn Heap.start_census(edit self) -> Cursor {
       and if @arena.is_broken(at) { walk.will_reach(at) }
   }
 
-  cursor = Cursor { heap_id: @arena.id, number: @censuses_started }
-  @censuses_started += 1
-  @censuses.push(Census { cursor, walk: Walk.start(@arena) })
-  cursor
+  @add_census(Walk.start(@arena))
+}
+
+// Starts a census that also looks for survivors: the blocks that are live now, were made between
+// the two marks, and have this owner and size class if those are given. A mark that's left out is
+// the heap's beginning, or now.
+pub fn Heap.start_search(
+  edit self,
+  after: Mark? = none,
+  before: Mark? = none,
+  owner: Owner? = none,
+  class: SizeClass? = none,
+) -> Cursor fails WrongHeap | MarksOutOfOrder {
+  query = Query { after: after else @arena.beginning(), before: before else @mark(), owner, class }
+  query.check(@arena.id)
+  @add_census(Walk.start_search(@arena, query))
 }
 
 // Reads at most `budget` headers. If that finishes the census, it returns the report.
@@ -301,6 +316,15 @@ pub fn Heap.position(self, cursor: Cursor) -> Offset fails WrongHeap | CensusEnd
   position = @censuses[@index_of(cursor)].walk.position
   proof boundary_is_real(@arena, position)
   position
+}
+
+inline fn Heap.add_census(edit self, take walk: Walk) -> Cursor {
+  proved require walk.is_on_boundary(@arena)
+
+  cursor = Cursor { heap_id: @arena.id, number: @censuses_started }
+  @censuses_started += 1
+  @censuses.push(Census { cursor, walk })
+  cursor
 }
 
 fn Heap.index_of(self, cursor: Cursor) -> Size fails WrongHeap | CensusEnded {

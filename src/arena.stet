@@ -99,6 +99,9 @@ pub fn Arena.new(capacity: Offset, id: HeapId) -> Arena {
 
 pub fn Arena.mark(self) -> Mark { Mark { heap_id: @id, next_stamp: @next_stamp } }
 
+// The mark that the arena had when it was new.
+pub fn Arena.beginning(self) -> Mark { Mark { heap_id: @id, next_stamp: free_stamp + 1 } }
+
 // Lends the bytes from `start` up to `end`.
 pub fn Arena.bytes_in(self, start: Size, end: Size) -> edit [u8] { @memory[start..end] }
 

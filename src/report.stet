@@ -3,6 +3,7 @@
 import ./header { Header, Owner }
 import ./layout { Offset }
 import ./ledger { Ledger, is_in_class, is_total_where }
+import ./search { Query, Survivors }
 import ./tally { SizeClass, Tally, Total }
 
 // `at` is where the header starts in the heap's memory, and `span` is how far it is to the next.
@@ -25,6 +26,7 @@ pub type Report {
   pub readonly last_erased: BrokenHeader?,
 
   tally: Tally,
+  search: Box<Survivors>? = none,  // It's boxed so that a plain census doesn't carry its size.
 }
 
 internal spec fn Report.counted_blocks(self) -> Ledger { @tally.blocks }
@@ -54,15 +56,24 @@ internal fn Report.new(live: Total, erased: Erasures, highest_owner: Owner) -> R
   }
 }
 
+// Makes this a search's report. It has to be called before any block is counted.
+internal fn Report.look_for(edit self, query: Query, highest_owner: Owner) {
+  @search = Box.of(Survivors.new(query, highest_owner))
+}
+
 internal fn Report.count(edit self, at: Offset, header: Header) {
   claim identical(@counted_blocks(), (old self).counted_blocks().with_entry(at, header))
   claim if (old self).is_tallied() and not (old self).counted_blocks().has(at) { @is_tallied() }
   claim if header.owner < (old self).row_count() { @row_count() == (old self).row_count() }
 
   @tally.count(at, header)
+  if edit @search is some(search) { search.value.consider(at, header) }
 }
 
 internal fn Report.add_broken(edit self, header: BrokenHeader) { @broken_headers.push(header) }
+
+// Returns what a search found, or none if this was a plain census.
+pub fn Report.survivors(self) -> read Survivors? { (try @search).value }
 
 pub fn Report.by_owner_and_size(self, owner: Owner, class: SizeClass) -> Total {
   claim if @is_tallied() {

@@ -11,6 +11,7 @@ import ./header { Header, Stamp }
 import ./layout { Extent, Offset, fewer_blocks_later, one_block_less }
 import ./ledger { Ledger, is_total_of }
 import ./report { BrokenHeader, Erasures, Report }
+import ./search { Query }
 
 pub type Walk {
   first_new_stamp: Stamp,
@@ -39,6 +40,12 @@ pub fn Walk.start(arena: Arena) -> Walk {
     first_row_count: proof_only(Int(arena.highest_owner) + 1),
     unread: proof_only(arena.ledger),
   }
+}
+
+pub fn Walk.start_search(arena: Arena, query: Query) -> Walk {
+  var walk = Walk.start(arena)
+  walk.report.look_for(query, arena.highest_owner)
+  walk
 }
 
 pub fn Walk.is_done(self) -> Bool { @position > @last_header }
