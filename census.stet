@@ -21,6 +21,8 @@ pub type OutOfMemory = arena.OutOfMemory
 pub type BadBlock = arena.BadBlock
 pub type WrongHeap = arena.WrongHeap
 pub type Report = report.Report
+pub type Limit = search.Limit
+pub type Survivor = search.Survivor
 pub type Survivors = search.Survivors
 pub type MarksOutOfOrder = search.MarksOutOfOrder
 pub type Total = tally.Total
@@ -247,15 +249,23 @@ pub fn Heap.start_census(edit self) -> Cursor {
 
 // Starts a census that also looks for survivors: the blocks that are live now, were made between
 // the two marks, and have this owner and size class if those are given. A mark that's left out is
-// the heap's beginning, or now.
+// the heap's beginning, or now. Its report totals them all, and lists the oldest `limit` of them.
 pub fn Heap.start_search(
   edit self,
+  limit: Limit,
   after: Mark? = none,
   before: Mark? = none,
   owner: Owner? = none,
   class: SizeClass? = none,
 ) -> Cursor fails WrongHeap | MarksOutOfOrder {
-  query = Query { after: after else @arena.beginning(), before: before else @mark(), owner, class }
+  query = Query {
+    limit,
+    after: after else @arena.beginning(),
+    before: before else @mark(),
+    owner,
+    class,
+  }
+
   query.check(@arena.id)
   @add_census(Walk.start_search(@arena, query))
 }

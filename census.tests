@@ -29,11 +29,24 @@ test "a block is stale though its successor's stamp differs in only one bit" {
   heap.free(successor)
 }
 
+test "a search lists blocks by age as each bit of the stamp comes into use" {
+  var heap = Heap.new(1024)
+  lowest = heap.allocate(1, 0)
+  beginning = heap.mark()
+  skip_to_stamp(edit heap.arena, (1 << each(3..56)) - each(0..3))
+  older = heap.allocate(20, 0)
+  newer = heap.resize(lowest, 2)
+  report = finish(edit heap, heap.start_search(10, after: beginning))
+  expect report.survivors()?.oldest.map(found => found.block) == [older, newer]
+}
+
 test "the last stamp works like any other" {
   var heap = Heap.new(1024)
   skip_to_stamp(edit heap.arena, (1 << 56) - 2)
   block = heap.allocate(8, 0)
   cursor = heap.start_census()
+  report = finish(edit heap, heap.start_search(1))
+  expect report.survivors()?.oldest[0].mark() == heap.mark()
   heap.free(block)
   expect finish(edit heap, cursor).by_owner(0) == Total { blocks: 1, bytes: 8 }
 }

@@ -22,9 +22,14 @@ pub type HeapId = Int where 0 <= it <= 255
 
 // Names a live block until it's freed or resized, and nothing after that.
 // The id and the start are narrow, so that a Block takes 16 bytes.
-pub type Block { heap_id: u8, start: u32, stamp: Stamp }
+pub type Block { heap_id: u8, start: u32, internal readonly stamp: Stamp }
 
 Block is Equal
+
+// Returns the same Block as the call that wrote this header did.
+internal fn Block.at(heap_id: HeapId, start: Offset, header: Header) -> Block {
+  Block { heap_id: u8(heap_id), start: u32(start), stamp: header.stamp }
+}
 
 // The block's key in a ledger.
 pub spec fn Block.header_start(self) -> Offset { @start }
@@ -36,6 +41,10 @@ pub fn Block.offset(self) -> Int { @start + header_size }
 pub type Mark { internal readonly heap_id: HeapId, internal readonly next_stamp: Stamp }
 
 Mark is Equal
+
+internal fn Mark.just_after(block: Block) -> Mark {
+  Mark { heap_id: block.heap_id, next_stamp: block.stamp + 1 }
+}
 
 // No free block has room for this many bytes.
 pub data OutOfMemory { size: Size }

@@ -3,7 +3,7 @@
 // A search is a census whose report passes each block that it counts on to here. So it reads no
 // header of its own, and sees each block just as the census does.
 
-import ./arena { HeapId, Mark, WrongHeap }
+import ./arena { Block, HeapId, Mark, WrongHeap }
 import ./header { Header, Owner }
 import ./layout { Offset }
 import ./tally { SizeClass, Tally, Total, size_class }
@@ -14,7 +14,10 @@ MarksOutOfOrder is Shown {
   fn text(self) -> Text { "the marks are out of order" }
 }
 
-pub data Query { after: Mark, before: Mark, owner: Owner?, class: SizeClass? }
+// The most survivors that a search lists.
+pub type Limit = Int where 0 <= it <= 1000
+
+pub data Query { limit: Limit, after: Mark, before: Mark, owner: Owner?, class: SizeClass? }
 
 fn Query.matches(self, header: Header) -> Bool {
   @after.next_stamp <= header.stamp < @before.next_stamp
@@ -27,16 +30,47 @@ pub fn Query.check(self, heap_id: HeapId) fails WrongHeap | MarksOutOfOrder {
   if @after.next_stamp > @before.next_stamp { fail MarksOutOfOrder {} }
 }
 
-// The blocks that were live when a search started, and that match its query.
-pub type Survivors { query: Query, tally: Tally }
+// A survivor, as it was when the search started. `block` is stale if it's been freed or resized
+// since.
+pub data Survivor { block: Block, owner: Owner, size: u32 }
 
+// Returns the moment just after it was made. A search that starts there gives the next page.
+pub fn Survivor.mark(self) -> Mark { Mark.just_after(@block) }
+
+// The blocks that were live when a search started, and that match its query.
+pub type Survivors {
+  query: Query,
+  tally: Tally,
+  pub readonly oldest: List<Survivor>,  // Oldest first, and as many as the limit allows.
+}
+
+// It takes all of its memory here.
 internal fn Survivors.new(query: Query, highest_owner: Owner) -> Survivors {
-  Survivors { query, tally: Tally.new(highest_owner) }
+  var oldest = List<Survivor>()
+  oldest.reserve(query.limit)
+  Survivors { query, tally: Tally.new(highest_owner), oldest }
 }
 
 // Takes note of a block that the census has counted, if it's a survivor.
 internal fn Survivors.consider(edit self, at: Offset, header: Header) {
-  if @query.matches(header) { @tally.count(at, header) }
+  if not @query.matches(header) { return }
+  @tally.count(at, header)
+  block = Block.at(@query.after.heap_id, at, header)
+  keep_oldest(edit @oldest, @query.limit, Survivor {
+    block,
+    owner: header.owner,
+    size: header.size,
+  })
+}
+
+// The list is kept in order as it goes, so that finishing a search needs no pause for a sort.
+fn keep_oldest(edit oldest: List<Survivor>, limit: Limit, found: Survivor) {
+  place = oldest.partition_point(listed => listed.block.stamp <= found.block.stamp)
+  if place >= limit { return }
+
+  // The newest goes first, or the list would outgrow its memory.
+  oldest.truncate(limit - 1)
+  oldest.insert(place, found)
 }
 
 pub fn Survivors.total(self) -> Total { @tally.total }

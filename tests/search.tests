@@ -25,16 +25,29 @@ fn Job.search(
   before: Mark? = none,
   owner: u8? = none,
   class: census.SizeClass? = none,
+  limit: census.Limit = 10,
 ) -> Report {
-  finish(edit @heap, @heap.start_search(after, before, owner, class))
+  finish(edit @heap, @heap.start_search(limit, after, before, owner, class))
 }
 
 fn survivors_in(report: Report) -> Survivors { report.survivors() else panic("it wasn't a search") }
 
+fn handles_in(report: Report) -> List<Block> {
+  survivors_in(report).oldest.map(found => found.block)
+}
+
+// Returns the offset, owner and size of each that's listed.
+fn entries_in(report: Report) -> List<(Int, Int, Int)> {
+  survivors_in(report).oldest
+    .map(found => (found.block.offset(), Int(found.owner), Int(found.size)))
+}
+
 test "a search finds what a job left, and still reports the whole heap" {
   var job = run_job()
   report = job.search(job.m, job.n)
+  expect entries_in(report) == [(48, 2, 100), (224, 2, 30)] and handles_in(report) == [job.b, job.d]
   found = survivors_in(report)
+  expect found.oldest[1].mark() == job.n
   expect found.total() == Total { blocks: 2, bytes: 130 }
   expect found.by_owner(2) == found.total() and found.by_owner(1) == Total {}
   expect found.by_size(7) == Total { blocks: 1, bytes: 100 }
@@ -45,24 +58,74 @@ test "a search finds what a job left, and still reports the whole heap" {
   expect report.by_owner(1) == Total { blocks: 1, bytes: 10 }
 }
 
-test "a plain census shows that it wasn't a search" {
+test "a listed handle reads and frees its block, and a plain census shows that it wasn't a search" {
   var job = run_job()
-  expect take_census(edit job.heap).survivors() is none
+  job.heap.bytes(job.b).fill(7)
+  leaked = handles_in(job.search(job.m, job.n))
+  expect job.heap.bytes(leaked[0]) == List.filled(100, u8(7))
+  for block in leaked { job.heap.free(block) }
+  report = take_census(edit job.heap)
+  expect report.live == Total { blocks: 2, bytes: 50 } and report.survivors() is none
+}
+
+test "a listed handle and its mark belong to their own heap" {
+  var heap = Heap.new(1024, id: 255), other = Heap.new(1024)
+  block = heap.allocate(1, 0)
+  found = survivors_in(finish(edit heap, heap.start_search(1))).oldest[0]
+  expect found.block == block and found.mark() == heap.mark()
+  expect other.free(found.block) fails WrongHeap {}
+  expect heap.resize(found.block, 2).offset() == 16
 }
 
 test "either mark, the owner and the size class may each be left out" {
   var job = run_job()
-  for (report, blocks, bytes) in [
-    (job.search(), 4, 180),
-    (job.search(after: job.m), 3, 170),
-    (job.search(before: job.n), 3, 140),
-    (job.search(owner: 1), 1, 10),
-    (job.search(class: 5), 1, 30),
-    (job.search(owner: 2, class: 6), 1, 40),
-  ] {
-    expect survivors_in(report).total() == Total { blocks, bytes }
+  searches: List<(Report, List<Block>, Int)> = [
+    (job.search(), [job.a, job.b, job.d, job.e], 180),
+    (job.search(after: job.m), [job.b, job.d, job.e], 170),
+    (job.search(before: job.n), [job.a, job.b, job.d], 140),
+    (job.search(owner: 1), [job.a], 10),
+    (job.search(class: 5), [job.d], 30),
+    (job.search(owner: 2, class: 6), [job.e], 40),
+  ]
+
+  for (report, listed, bytes) in searches {
+    expect handles_in(report) == listed
+    expect survivors_in(report).total() == Total { blocks: listed.size, bytes }
     expect report.live == Total { blocks: 4, bytes: 180 }
   }
+}
+
+test "a survivor that's freed or resized meanwhile is listed as it was, and its handle is stale" {
+  var job = run_job()
+  cursor = job.heap.start_search(10, job.m, job.n)
+  expect job.heap.advance(cursor, 1) is none
+  job.heap.free(job.d)
+  _ = job.heap.resize(job.b, 500)
+  _ = job.heap.allocate(30, 2)
+  report = finish(edit job.heap, cursor)
+  expect entries_in(report) == [(48, 2, 100), (224, 2, 30)] and handles_in(report) == [job.b, job.d]
+  found = survivors_in(report)
+  expect found.total() == Total { blocks: 2, bytes: 130 } and found.by_owner(2) == found.total()
+  expect found.by_size(7) == Total { blocks: 1, bytes: 100 }
+  expect found.by_size(5) == Total { blocks: 1, bytes: 30 }
+  for block in handles_in(report) { expect job.heap.free(block) fails :stale }
+
+  again = job.search(job.m, job.n)
+  expect entries_in(again).is_empty() and survivors_in(again).total() == Total {}
+  expect entries_in(job.search(after: job.n)) == [(272, 2, 40), (336, 2, 500), (48, 2, 30)]
+}
+
+test "a resize makes a block the newest, and a limit cuts the list into pages but not the totals" {
+  var job = run_job()
+  _ = job.heap.resize(job.a, 12)
+  expect job.heap.resize(job.b, 2000) fails census.OutOfMemory { size: 2000 }
+  page = job.search(limit: 3)
+  expect handles_in(page) == [job.b, job.d, job.e]
+  expect survivors_in(page).total() == Total { blocks: 4, bytes: 182 }
+  expect entries_in(job.search(after: survivors_in(page).oldest[2].mark())) == [(16, 1, 12)]
+
+  unlisted = survivors_in(job.search(limit: 0))
+  expect unlisted.oldest.is_empty() and unlisted.total() == Total { blocks: 4, bytes: 182 }
 }
 
 test "a block whose header is broken is reported, and is no survivor" {
@@ -70,6 +133,7 @@ test "a block whose header is broken is reported, and is no survivor" {
   job.heap.memory()[32 + each(0..16)] ^= 1
   report = job.search(job.m, job.n)
   expect survivors_in(report).total() == Total { blocks: 1, bytes: 30 }
+  expect entries_in(report) == [(224, 2, 30)]
   expect report.broken_headers == [BrokenHeader { at: 32, span: 128, is_free: false }]
   expect report.unreadable() == Total { blocks: 1, bytes: 100 }
 }
@@ -78,7 +142,8 @@ test "marks that are out of order are refused, and equal ones find nothing" {
   var job = run_job()
   expect job.search(job.n, job.m) fails MarksOutOfOrder {}
   expect "{MarksOutOfOrder {}}" == "the marks are out of order"
-  expect survivors_in(job.search(job.m, job.m)).total() == Total {}
+  found = survivors_in(job.search(job.m, job.m))
+  expect found.total() == Total {} and found.oldest.is_empty()
 }
 
 test "another heap's mark is refused, ahead of being out of order" {
@@ -95,8 +160,8 @@ test "another heap's mark is refused, ahead of being out of order" {
 test "a mark from the future of a heap with the same id finds no block that's newer than the search" {
   var job = run_job(), young = Heap.new(1024)
   _ = young.allocate(7, 0)
-  expect young.start_search(after: job.n) fails MarksOutOfOrder {}
-  cursor = young.start_search(before: job.n)
+  expect young.start_search(10, after: job.n) fails MarksOutOfOrder {}
+  cursor = young.start_search(10, before: job.n)
   _ = young.allocate(8, 0)
   expect survivors_in(finish(edit young, cursor)).total() == Total { blocks: 1, bytes: 7 }
 }
