@@ -1,6 +1,6 @@
 // Makes the same calls on the real heap and the plain one, and compares them after each.
 
-import census { Block, BrokenHeader, Cursor, Heap, Report, Total }
+import census { Block, BrokenHeader, Cursor, Heap, Mark, Report, Survivors, Total }
 import random
 import ./helpers { finish }
 import ./plain { PlainBlock, PlainHeap, plain_size_class }
@@ -11,11 +11,24 @@ type Step =
   | free(u8)
   | resize(u8, u16)
   | start_census
+  | take_mark
+  | start_search(Picks)
   | advance(u8, u8)
   | cancel(u8)
   | flip_bit(u8, u8)
 
-data Held { block: Block, plain: PlainBlock, contents: List<u8> }
+// `after` and `before` each pick a mark that was taken, and the next two a live block to be like.
+data Picks { limit: u8, after: u8?, before: u8?, owner: u8?, class: u8? }
+
+// A mark, and how many blocks had been made when it was taken.
+data Taken { mark: Mark, made: Int }
+
+// `taken` is from just after it was made.
+data Held { block: Block, plain: PlainBlock, contents: List<u8>, taken: Taken }
+
+// The marks are given as counts of the blocks that had been made.
+data Wanted { limit: Size, after: Int, before: Int, owner: u8?, class: census.SizeClass? }
+
 data Damage { header: BrokenHeader, bytes: List<u8> }
 
 data Running {
@@ -25,6 +38,7 @@ data Running {
   readable: List<Held>,  // What was live at the start, less any that broke before it was counted.
   broken_ahead: List<BrokenHeader>,
   erased: List<BrokenHeader>,
+  wanted: Wanted?,
 }
 
 type Pair {
@@ -34,6 +48,8 @@ type Pair {
   running: List<Running> = [],
   damage: List<Damage> = [],
   erased: List<BrokenHeader> = [],
+  made: Int = 0,
+  marks: List<Taken> = [],
   rng: random.Rng = random.new(0),
 }
 
@@ -47,6 +63,8 @@ fn Pair.take_step(edit self, step: Step) {
     :free(pick) => if @held.size > 0 { @free(Int(pick) % @held.size) }
     :resize(pick, size) => if @held.size > 0 { @resize(Int(pick) % @held.size, size) }
     :start_census => @start_census()
+    :take_mark => @take_mark()
+    :start_search(picks) => @start_search(picks)
     :advance(pick, budget) => if @running.size > 0 { @advance(Int(pick) % @running.size, budget) }
     :cancel(pick) => if @running.size > 0 {
       @heap.cancel_census(@running.remove(Int(pick) % @running.size).cursor)
@@ -73,7 +91,8 @@ fn Pair.hold(edit self, block: Block, plain: PlainBlock) {
   expect block.offset() == plain.start + 16
   contents = @rng.bytes(plain.size)
   @heap.bytes(block).copy_from(contents)
-  @held.push(Held { block, plain, contents })
+  @made += 1
+  @held.push(Held { block, plain, contents, taken: Taken { mark: @heap.mark(), made: @made } })
 }
 
 fn Pair.allocate(edit self, size: Size, owner: u8) {
@@ -104,15 +123,55 @@ fn Pair.resize(edit self, index: Size, size: Size) {
   @hold(block, plain)
 }
 
-fn Pair.start_census(edit self) {
+fn Pair.take_mark(edit self) {
+  mark = @heap.mark()
+  for earlier in @marks { expect (mark == earlier.mark) == (@made == earlier.made) }
+  @marks.push(Taken { mark, made: @made })
+}
+
+fn Pair.start_census(edit self) { @follow(@heap.start_census(), none) }
+
+fn Pair.start_search(edit self, picks: Picks) {
+  (after, before) = (picked(@marks, picks.after), picked(@marks, picks.before))
+  wanted = Wanted {
+    limit: picks.limit,
+    after: after?.made else 0,
+    before: before?.made else @made,
+    owner: picked(@plain.blocks, picks.owner)?.owner,
+    class: picked(@plain.blocks, picks.class)
+      .map(block => census.SizeClass(plain_size_class(block.size))),
+  }
+
+  cursor = @heap.start_search(
+    wanted.limit,
+    after?.mark,
+    before?.mark,
+    wanted.owner,
+    wanted.class,
+  ) catch census.MarksOutOfOrder {
+    expect wanted.after > wanted.before
+    return
+  }
+
+  expect wanted.after <= wanted.before
+  @follow(cursor, wanted)
+}
+
+fn picked<T: Copy>(items: [T], pick: u8?) -> T? {
+  if items.is_empty() { return none }
+  items[Int(try pick) % items.size]
+}
+
+fn Pair.follow(edit self, cursor: Cursor, wanted: Wanted?) {
   boundaries = @plain.boundaries()
   @running.push(Running {
-    cursor: @heap.start_census(),
+    cursor,
     live: total_of(@plain.blocks),
     last_header: boundaries[boundaries.size - 2],
     readable: @held,
     broken_ahead: @damage.map(damage => damage.header),
     erased: @erased,
+    wanted,
   })
 }
 
@@ -148,12 +207,17 @@ fn Pair.flip_bit(edit self, pick: u8, bit: Size) {
   }
 }
 
-// The census that's started here sees whatever the last steps did.
+// The census and the search that are started here see whatever the last steps did.
 fn Pair.finish_all(edit self) {
   @start_census()
+  @start_search(search_for_all(255))
   while @running.pop() is some(running) {
     expect_report(finish(edit @heap, running.cursor), running)
   }
+}
+
+fn search_for_all(limit: u8) -> Picks {
+  Picks { limit, after: none, before: none, owner: none, class: none }
 }
 
 fn total_of(blocks: [PlainBlock]) -> Total {
@@ -183,17 +247,67 @@ fn expect_report(report: Report, running: Running) {
       expect reported <= broken
     }
   }
+
+  if running.wanted is some(wanted) {
+    expect_survivors(report.survivors() else panic("it was a search"), running.readable, wanted)
+  } else {
+    expect report.survivors() is none
+  }
+}
+
+fn expect_survivors(found: Survivors, readable: [Held], wanted: Wanted) {
+  survivors = readable.filter(held => {
+    wanted.after < held.taken.made <= wanted.before
+      and (wanted.owner else held.plain.owner) == held.plain.owner
+      and (wanted.class is none or wanted.class == plain_size_class(held.plain.size))
+  })
+
+  oldest = survivors.sorted_by(held => held.taken.made)
+  expect found.oldest.map(entry => (entry.block, entry.owner, Int(entry.size), entry.mark()))
+    == oldest.first_items(wanted.limit)
+      .map(held => (held.block, held.plain.owner, held.plain.size, held.taken.mark))
+
+  blocks = survivors.map(held => held.plain)
+  expect found.total() == total_of(blocks)
+  for held in readable {
+    (owner, class) = (held.plain.owner, plain_size_class(held.plain.size))
+    of_owner = blocks.filter(block => block.owner == owner)
+    expect found.by_owner(owner) == total_of(of_owner)
+    expect found.by_size(class) == total_of(in_class(blocks, class))
+    expect found.by_owner_and_size(owner, class) == total_of(in_class(of_owner, class))
+  }
+}
+
+fn in_class(blocks: [PlainBlock], class: Int) -> List<PlainBlock> {
+  blocks.filter(block => plain_size_class(block.size) == class)
+}
+
+fn random_pick(edit rng: random.Rng, chance: F64) -> u8? {
+  if rng.chance(chance) { u8(rng.below(256)) } else { none }
+}
+
+// A few owners are shared, so that a search for one of them has several blocks to find.
+fn random_owner(edit rng: random.Rng) -> u8 {
+  u8(rng.below(if rng.chance(0.5) { 3 } else { 256 }))
 }
 
 fn random_step(edit rng: random.Rng) -> Step {
   pick = u8(rng.below(256))
   size = u16(rng.below(if rng.chance(0.9) { 80 } else { 2500 }))
-  match rng.below(100) {
-    0..=34 => :allocate(size, pick)
+  match rng.below(120) {
+    0..=34 => :allocate(size, random_owner(edit rng))
     35..=57 => :free(pick)
     58..=75 => :resize(pick, size)
     76..=78 => :start_census
     79 => :cancel(pick)
+    80..=83 => :take_mark
+    84..=87 => :start_search(Picks {
+      limit: u8(rng.below(12)),
+      after: random_pick(edit rng, 0.5),
+      before: random_pick(edit rng, 0.5),
+      owner: random_pick(edit rng, 0.3),
+      class: random_pick(edit rng, 0.3),
+    })
     else => :advance(pick, u8(rng.below(5)))
   }
 }
@@ -228,7 +342,9 @@ test "every three changes agree with the plain heap, with a cursor on each heade
   for owner in 0..4 { pair.take_step(:allocate(10, u8(owner))) }
   for index in 0..5 {
     pair.take_step(:start_census)
-    pair.take_step(:advance(u8(index), u8(index)))
+    pair.take_step(:advance(u8(2 * index), u8(index)))
+    pair.take_step(:start_search(search_for_all(2)))
+    pair.take_step(:advance(u8(2 * index + 1), u8(index)))
   }
 
   for _ in 0..3 {
@@ -248,6 +364,7 @@ test "every change agrees with the plain heap, whichever gaps' headers are broke
   }
 
   pair.take_step(:start_census)
+  pair.take_step(:start_search(search_for_all(3)))
   pick = u8(each(0..4))
   size = u16(each(0, 40, 80, 120))
   pair.take_step(each(Step.free(pick), :resize(pick, size), :allocate(size, 9)))
