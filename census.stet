@@ -50,7 +50,8 @@ CensusEnded is Shown {
   fn text(self) -> Text { "the census has already finished or been canceled" }
 }
 
-type Census { cursor: Cursor, walk: Walk }
+// `number` is its cursor's.
+type Census { number: Int, walk: Walk }
 
 // It's unique so that it can't be copied by accident, which would be a long pause.
 pub unique type Heap {
@@ -62,11 +63,10 @@ pub unique type Heap {
   claim @arena.layout.has_merged_gaps()
   // No cursor is ever left pointing inside a block.
   claim every census in @censuses { census.walk.is_on_boundary(@arena) }
-  // Each census has a cursor of this heap's, and no two have the same one.
+  // No two censuses have the same cursor.
   claim every index, census in @censuses {
-    @owns(census.cursor)
-      and census.cursor.number < @censuses_started
-      and every earlier in 0..index { @censuses[earlier].cursor != census.cursor }
+    census.number < @censuses_started
+      and every earlier in 0..index { @censuses[earlier].number != census.number }
   }
   // Each census stays accurate through every call, so long as no header is forged.
   claim every pub method except [bytes, memory] {
@@ -333,13 +333,13 @@ inline fn Heap.add_census(edit self, take walk: Walk) -> Cursor {
 
   cursor = Cursor { heap_id: @arena.id, number: @censuses_started }
   @censuses_started += 1
-  @censuses.push(Census { cursor, walk })
+  @censuses.push(Census { number: cursor.number, walk })
   cursor
 }
 
 fn Heap.index_of(self, cursor: Cursor) -> Size fails WrongHeap | CensusEnded {
   if cursor.heap_id != @arena.id { fail WrongHeap {} }
-  @censuses.find_where(census => census.cursor == cursor) else fail CensusEnded {}
+  @censuses.find_where(census => census.number == cursor.number) else fail CensusEnded {}
 }
 
 // This has to be called before any header in `run` is rewritten.
@@ -366,7 +366,8 @@ pub spec fn Heap.has_same_blocks(self, other: Heap) -> Bool { identical(@arena, 
 spec fn Heap.owns(self, cursor: Cursor) -> Bool { cursor.heap_id == @arena.id }
 
 spec fn Heap.walk_of(self, cursor: Cursor) -> Walk? {
-  index = try @censuses.find_where(census => census.cursor == cursor)
+  if not @owns(cursor) { return none }
+  index = try @censuses.find_where(census => census.number == cursor.number)
   @censuses[index].walk
 }
 
@@ -388,7 +389,7 @@ internal spec fn Heap.is_undamaged(self) -> Bool {
 }
 
 spec fn Census.has_settled(self, earlier: Census, arena: Arena, run: Extent) -> Bool {
-  @cursor == earlier.cursor
+  @number == earlier.number
     and @walk.continues(earlier.walk)
     and @walk.position
       == if run.has(earlier.walk.position) { run.end } else { earlier.walk.position }

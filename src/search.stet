@@ -3,6 +3,7 @@
 // A search is a census whose report passes each block that it counts on to here. So it reads no
 // header of its own, and sees each block just as the census does.
 
+import hint
 import ./arena { Block, HeapId, Mark, WrongHeap }
 import ./header { Header, Owner }
 import ./layout { Offset }
@@ -53,6 +54,8 @@ internal fn Survivors.new(query: Query, highest_owner: Owner) -> Survivors {
 
 // Takes note of a block that the census has counted, if it's a survivor.
 internal fn Survivors.consider(edit self, at: Offset, header: Header) {
+  hint.no_inline()  // This stays out of a plain census's loop.
+
   if not @query.matches(header) { return }
   @tally.count(at, header)
   block = Block.at(@query.after.heap_id, at, header)

@@ -15,10 +15,12 @@ import ./search { Query }
 
 pub type Walk {
   first_new_stamp: Stamp,
-  pub readonly position: Offset = 0,  // The next header to read, or the end of the heap.
+
+  // The next header to read, or the end of the heap. The offsets are narrow to keep a census small.
+  pub readonly position: u32 = 0,
 
   // The highest header when the walk started. Stopping there keeps it from chasing a growing heap.
-  last_header: Offset,
+  last_header: u32,
   report: Report,
 
   // The rest is only kept in proofs.
@@ -34,7 +36,7 @@ pub fn Walk.start(arena: Arena) -> Walk {
 
   Walk {
     first_new_stamp: arena.next_stamp,
-    last_header: arena.layout.start_before(arena.layout.capacity),
+    last_header: u32(arena.layout.start_before(arena.layout.capacity)),
     report: Report.new(arena.live, arena.erased, arena.highest_owner),
     live_at_start: proof_only(arena.ledger),
     first_row_count: proof_only(Int(arena.highest_owner) + 1),
@@ -80,7 +82,7 @@ pub fn Walk.advance(edit self, arena: Arena, budget: Size) {
       every at, _ in @unread { at >= block.end }
     }
 
-    @position = block.end
+    @position = u32(block.end)
     prove if was_accurate { @is_consistent() }
   }
 }
@@ -117,7 +119,7 @@ pub fn Walk.settle(edit self, arena: Arena, run: Extent) {
     at = block.end
   }
 
-  if run.start <= @position < run.end { @position = run.end }
+  if run.start <= @position < run.end { @position = u32(run.end) }
 }
 
 inline fn Walk.visit(edit self, arena: Arena, block: Extent) {

@@ -65,3 +65,8 @@ test "counting erased headers asks for no memory" {
 
   expect asked == 0 and take_census(edit heap).erased_count == 4
 }
+
+test "a plain census asks for no more memory than it did before there were searches" {
+  var heap = Heap.new(1024)
+  expect sim.bytes_allocated(() => { _ = heap.start_census() }) <= 704
+}
