@@ -50,6 +50,19 @@ fn time_censuses(edit heap: Heap, block_count: Size) {
   Console.print("  start and cancel a census: {nanoseconds_each(start, 1000)} ns")
 }
 
+// This is the worst order for a search, since each block is older than all that it has listed.
+fn time_search(limit: census.Limit) {
+  var heap = Heap.new(64 << 20)
+  blocks = List.filled_by(1_000_000, _ => heap.allocate(16, 0))
+  for _, block in reverse blocks { _ = heap.resize(block, 15) }
+  start = Clock.monotonic()
+  cursor = heap.start_search(limit)
+  while heap.advance(cursor, 16) is none {}
+  Console.print(
+    "search with a limit of {limit}, for each block: {nanoseconds_each(start, blocks.size)} ns"
+  )
+}
+
 fn time_heap(block_count: Size) {
   Console.print("{block_count.with_commas()} live blocks")
   var heap = Heap.new(block_count * 400), rng = random.new(99)
@@ -62,4 +75,5 @@ fn time_heap(block_count: Size) {
 
 fn main() {
   for block_count in [1_000, 100_000, 10_000_000] { time_heap(block_count) }
+  for limit in [0, 10, 1000] { time_search(limit) }
 }

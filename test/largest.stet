@@ -1,7 +1,7 @@
 // Runs the largest heap there can be, where offsets and sizes need all of their 32 bits. Most of
 // its bytes are never touched, so it needs far less than 4 GiB.
 
-import census { Block, BrokenHeader, Cursor, Heap, Report, Total }
+import census { Block, BrokenHeader, Cursor, Heap, Report, Survivor, Total }
 import random
 
 const capacity = (1 << 32) - 16
@@ -17,11 +17,17 @@ fn finish(edit heap: Heap, cursor: Cursor) -> Report {
 fn check_extremes(edit heap: Heap) {
   whole = heap.allocate(capacity - 16, 255)
   cursor = heap.start_census()
+  search = heap.start_search(1, owner: 255, class: 32)
   shrunk = heap.resize(whole, capacity - 32)
   top = heap.allocate(0, 0)
   check(top.offset() == capacity, "an empty block fits at the very top")
   total = finish(edit heap, cursor).by_owner_and_size(255, 32)
   check(total == Total { blocks: 1, bytes: capacity - 16 }, "the largest block is counted")
+  largest = Survivor { block: whole, owner: 255, size: u32(capacity - 16) }
+  check(finish(edit heap, search).survivors()?.oldest == [largest], "the largest block is listed")
+  highest = Survivor { block: top, owner: 0, size: 0 }
+  report = finish(edit heap, heap.start_search(1, class: 0))
+  check(report.survivors()?.oldest == [highest], "the highest block is listed")
   heap.free(shrunk)
   heap.free(top)
 }
@@ -47,9 +53,11 @@ fn allocate_random(edit heap: Heap, edit rng: random.Rng) -> Held {
   Held { block: heap.allocate(size, owner), size, owner }
 }
 
-// A million blocks above the 4 GB mark keep changing while a census reads four headers at a time.
+// A million blocks above the 4 GB mark keep changing while a census and a search each read four
+// headers at a time.
 fn check_turnover(edit heap: Heap) {
   ballast = heap.allocate(4_000_000_000, 0)
+  after_ballast = heap.mark()
   var rng = random.new(1)
   var blocks = List.filled_by(1_000_000, _ => allocate_random(edit heap, edit rng))
   var expected = List.filled(256, Total {})
@@ -58,6 +66,14 @@ fn check_turnover(edit heap: Heap) {
     expected[held.owner] = expected[held.owner].plus(Total { blocks: 1, bytes: held.size })
   }
 
+  oldest = blocks[..1000].map(held => Survivor {
+    block: held.block,
+    owner: held.owner,
+    size: u32(held.size),
+  })
+
+  survivors = Total { blocks: blocks.size, bytes: blocks.sum(held => held.size) }
+  search = heap.start_search(1000, after: after_ballast)
   cursor = heap.start_census()
   loop {
     edit held = blocks[rng.below(blocks.size)]
@@ -68,7 +84,10 @@ fn check_turnover(edit heap: Heap) {
       held = allocate_random(edit heap, edit rng)
     }
 
+    searched = heap.advance(search, 4)
     report = heap.advance(cursor, 4) else continue
+    found = searched?.survivors() else panic("a search should finish when a census does")
+    check(found.total() == survivors and found.oldest == oldest, "the survivors are found")
     for owner, total in expected {
       check(report.by_owner(u8(owner)) == total, "owner {owner} adds up")
     }

@@ -19,10 +19,16 @@ test "a census of a million blocks asks for no memory once it has started" {
   expect report?.by_owner(0) == Total { blocks: 1_000_000, bytes: 16_000_000 }
 }
 
-test "no call asks for memory while censuses run, whatever the owners and sizes" (seed: u32) {
+test "no call asks for memory while censuses and searches run, whatever the owners and sizes" (
+  seed: u32,
+) {
   var heap = Heap.new(8 << 20), rng = random.new(seed)
   var blocks = List.filled_by(30, _ => heap.allocate(random_size(edit rng), u8(rng.below(256))))
   var cursors = List.filled_by(3, _ => heap.start_census())
+  for limit in [0, 1, 7, 1000] {
+    cursors.insert(rng.below(cursors.size), heap.start_search(limit))
+  }
+
   asked = sim.bytes_allocated(() => {
     while cursors.last() is some(cursor) {
       edit block = blocks[rng.below(blocks.size)]
@@ -47,7 +53,7 @@ test "a census that has listed a broken header asks for no more memory until it 
   var heap = Heap.new(1 << 16)
   for _ in 0..1000 { _ = heap.allocate(1, 0) }
   heap.memory()[0] ^= 1
-  cursor = heap.start_census()
+  cursor = if each(true, false) { heap.start_census() } else { heap.start_search(1000) }
   expect sim.bytes_allocated(() => { _ = heap.advance(cursor, 1) }) > 0
   expect sim.bytes_allocated(() => { _ = finish(edit heap, cursor) }) == 0
 }
@@ -69,4 +75,44 @@ test "counting erased headers asks for no memory" {
 test "a plain census asks for no more memory than it did before there were searches" {
   var heap = Heap.new(1024)
   expect sim.bytes_allocated(() => { _ = heap.start_census() }) <= 704
+}
+
+test "a search of a million blocks, newest first, asks for no memory once it has started" {
+  set_time_limit(120s)
+  var heap = Heap.new(64 << 20), report: Report? = none
+  var blocks = List.filled_by(1_000_000, _ => heap.allocate(16, 0))
+  for index in reverse 0..blocks.size { blocks[index] = heap.resize(blocks[index], 15) }
+  cursor = heap.start_search(1000)
+  asked = sim.bytes_allocated(() => {
+    for index in 0..blocks.size by 2 { heap.free(blocks[index]) }
+    while report is none { report = heap.advance(cursor, 8) }
+    _ = report?.survivors()
+  })
+
+  expect asked == 0
+  found = report?.survivors() else panic("it was a search")
+  expect found.total() == Total { blocks: 1_000_000, bytes: 15_000_000 }
+  offsets = found.oldest.map(entry => entry.block.offset())
+  expect offsets == List.filled_by(1000, index => 31_999_984 - 32 * index)
+  expect offsets.last() == 31_968_016
+}
+
+test "a search asks for no more memory in a full heap than in an empty one" {
+  var empty = Heap.new(1024), full = Heap.new(1 << 20)
+  for _ in 0..1 << 15 { _ = full.allocate(16, 0) }
+  limit = each(0, 10, 1000)
+  expect sim.bytes_allocated(() => { _ = full.start_search(limit) })
+    == sim.bytes_allocated(() => { _ = empty.start_search(limit) })
+}
+
+test "taking a mark asks for no memory, and nor does a search that's refused" {
+  var heap = Heap.new(1024)
+  asked = sim.bytes_allocated(() => {
+    first = heap.mark()
+    _ = heap.allocate(1, 0)
+    _ = heap.start_search(1000, heap.mark(), first) catch census.MarksOutOfOrder { return }
+    panic("the marks were out of order")
+  })
+
+  expect asked == 0
 }
