@@ -119,6 +119,11 @@ pub spec fn Arena.keeps_contents(self, earlier: Arena, from: Int, to: Int, size:
   }
 }
 
+internal spec fn Block.is_from(self, heap_id: HeapId) -> Bool { @heap_id == heap_id }
+
+// Whether the block with this header was made before the mark was taken.
+internal spec fn Mark.follows(self, header: Header) -> Bool { header.stamp < @next_stamp }
+
 // Whether `block` came from a heap with this one's id.
 pub spec fn Arena.owns(self, block: Block) -> Bool { block.heap_id == @id }
 

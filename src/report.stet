@@ -66,8 +66,8 @@ internal fn Report.count(edit self, at: Offset, header: Header) {
   claim if (old self).is_tallied() and not (old self).counted_blocks().has(at) { @is_tallied() }
   claim if header.owner < (old self).row_count() { @row_count() == (old self).row_count() }
 
+  if edit @search is some(search) { search.value.consider(at, header, @tally.blocks) }
   @tally.count(at, header)
-  if edit @search is some(search) { search.value.consider(at, header) }
 }
 
 internal fn Report.add_broken(edit self, header: BrokenHeader) { @broken_headers.push(header) }

@@ -3,10 +3,13 @@
 // A search is a census whose report passes each block that it counts on to here. So it reads no
 // header of its own, and sees each block just as the census does.
 
+part search_terms
+
 import hint
 import ./arena { Block, HeapId, Mark, WrongHeap }
-import ./header { Header, Owner }
+import ./header { Header, Owner, Stamp }
 import ./layout { Offset }
+import ./ledger { Ledger, is_in_class, is_total_of, is_total_where }
 import ./tally { SizeClass, Tally, Total, size_class }
 
 pub data MarksOutOfOrder {}
@@ -21,6 +24,8 @@ pub type Limit = Int where 0 <= it <= 1000
 pub data Query { limit: Limit, after: Mark, before: Mark, owner: Owner?, class: SizeClass? }
 
 fn Query.matches(self, header: Header) -> Bool {
+  claim result == @wants(header)
+
   @after.next_stamp <= header.stamp < @before.next_stamp
     and (@owner is none or @owner == header.owner)
     and (@class is none or @class == size_class(header.size))
@@ -47,13 +52,22 @@ pub type Survivors {
 
 // It takes all of its memory here.
 internal fn Survivors.new(query: Query, highest_owner: Owner) -> Survivors {
+  claim result.sought() == query, result.row_count() == highest_owner + 1
+  claim result.is_drawn_from(SpecMap())
+
   var oldest = List<Survivor>()
   oldest.reserve(query.limit)
   Survivors { query, tally: Tally.new(highest_owner), oldest }
 }
 
-// Takes note of a block that the census has counted, if it's a survivor.
-internal fn Survivors.consider(edit self, at: Offset, header: Header) {
+// Takes note of a block that the census has counted, if it's a survivor. `seen` is those before it.
+internal fn Survivors.consider(edit self, at: Offset, header: Header, seen: ProofOnly<Ledger>) {
+  claim @sought() == (old self).sought()
+  claim if header.owner < (old self).row_count() { @row_count() == (old self).row_count() }
+  claim if (old self).is_drawn_from(seen) and not seen.has(at) {
+    @is_drawn_from(seen.with_entry(at, header))
+  }
+
   hint.no_inline()  // This stays out of a plain census's loop.
 
   if not @query.matches(header) { return }
@@ -68,6 +82,28 @@ internal fn Survivors.consider(edit self, at: Offset, header: Header) {
 
 // The list is kept in order as it goes, so that finishing a search needs no pause for a sort.
 fn keep_oldest(edit oldest: List<Survivor>, limit: Limit, found: Survivor) {
+  spec was = old oldest
+  spec is_new =
+    is_oldest_first(was) and was.size <= limit and not has_entry_at(was, found.block.header_start())
+  claim if is_new {
+    is_oldest_first(oldest) and oldest.size == min(was.size + 1, limit)
+  }
+
+  claim every entry in oldest { entry == found or was.has(entry) }
+  claim if is_new {
+    oldest.has(found) or is_full_before(oldest, limit, found.block.stamp)
+  }
+
+  claim if is_new {
+    every entry in was {
+      oldest.has(entry) or is_full_before(oldest, limit, entry.block.stamp)
+    }
+  }
+
+  claim every stamp: Stamp {
+    if is_new and is_full_before(was, limit, stamp) { is_full_before(oldest, limit, stamp) }
+  }
+
   place = oldest.partition_point(listed => listed.block.stamp <= found.block.stamp)
   if place >= limit { return }
 
@@ -76,10 +112,36 @@ fn keep_oldest(edit oldest: List<Survivor>, limit: Limit, found: Survivor) {
   oldest.insert(place, found)
 }
 
-pub fn Survivors.total(self) -> Total { @tally.total }
-pub fn Survivors.by_owner(self, owner: Owner) -> Total { @tally.by_owner(owner) }
-pub fn Survivors.by_size(self, class: SizeClass) -> Total { @tally.by_size(class) }
+pub fn Survivors.total(self) -> Total {
+  claim if @is_tallied() { is_total_of(result, @counted_blocks()) }
+
+  @tally.total
+}
+
+pub fn Survivors.by_owner(self, owner: Owner) -> Total {
+  claim if @is_tallied() {
+    is_total_where(result, @counted_blocks(), header => header.owner == owner)
+  }
+
+  @tally.by_owner(owner)
+}
+
+pub fn Survivors.by_size(self, class: SizeClass) -> Total {
+  claim if @is_tallied() {
+    is_total_where(result, @counted_blocks(), header => is_in_class(header.size, class))
+  }
+
+  @tally.by_size(class)
+}
 
 pub fn Survivors.by_owner_and_size(self, owner: Owner, class: SizeClass) -> Total {
+  claim if @is_tallied() {
+    is_total_where(
+      result,
+      @counted_blocks(),
+      header => header.owner == owner and is_in_class(header.size, class),
+    )
+  }
+
   @tally.by_owner_and_size(owner, class)
 }
