@@ -10,7 +10,7 @@ import ./src/ledger { has_no_room, is_between_blocks, is_first_fit, is_in_class,
 import ./src/report { Erasures }
 import ./src/search { Query }
 import ./src/tally
-import ./src/walk { Walk, has_listed_what_was_due, is_census_of, stays_accurate }
+import ./src/walk { Walk, has_listed_what_was_due, is_census_of, query_of, stays_accurate }
 
 pub type Offset = layout.Offset
 pub type HeapId = arena.HeapId
@@ -235,14 +235,7 @@ pub fn Heap.mark(self) -> Mark {
 // little to every allocation, resize and free until it has finished or been canceled.
 pub fn Heap.start_census(edit self) -> Cursor {
   claim header.Header.read never called
-  claim @has_same_blocks(old self), (old self).walk_of(result) is none, @owns(result)
-  claim @walk_of(result) is some(walk) and identical(walk.live_at_start, @arena.ledger)
-
-  // It has the headers that are already erased, and is to list each that's still broken once.
-  claim @walk_of(result) is some(walk) and walk.erased() == @arena.erased and every at: Offset {
-    walk.times_due(@arena, at) == Int(@arena.is_broken(at))
-      and if @arena.is_broken(at) { walk.will_reach(at) }
-  }
+  claim @has_just_started(old self, result, none)
 
   @add_census(Walk.start(@arena))
 }
@@ -258,6 +251,21 @@ pub fn Heap.start_search(
   owner: Owner? = none,
   class: SizeClass? = none,
 ) -> Cursor fails WrongHeap | MarksOutOfOrder {
+  spec asked = Query {
+    limit,
+    after: after else (old @arena).beginning(),
+    before: before else (old self).mark(),
+    owner,
+    class,
+  }
+
+  claim header.Header.read never called
+  claim (fails WrongHeap(_)) == not asked.is_for(old @arena.id)
+  claim (fails MarksOutOfOrder(_))
+    == (asked.is_for(old @arena.id) and asked.after.is_later_than(asked.before))
+  claim if fails { identical(self, old self) }
+  claim if succeeds { @has_just_started(old self, result, asked) }
+
   query = Query {
     limit,
     after: after else @arena.beginning(),
@@ -289,6 +297,7 @@ pub fn Heap.advance(edit self, cursor: Cursor, budget: Size) -> Report?
   claim if succeeds and (old self).walk_of(cursor) is some(was) {
     if result is some(report) {
       @walk_of(cursor) is none
+        and query_of(report) == was.query()
         and report.erased_count == was.erased().count
         and report.last_erased == was.erased().last
         and has_listed_what_was_due(report, was, @arena)
@@ -369,6 +378,22 @@ spec fn Heap.walk_of(self, cursor: Cursor) -> Walk? {
   if not @owns(cursor) { return none }
   index = try @censuses.find_where(census => census.number == cursor.number)
   @censuses[index].walk
+}
+
+// Whether `cursor` is new, and names a census of the blocks that are live now. It has the headers
+// that are already erased, and is to list each that's still broken once.
+spec fn Heap.has_just_started(self, earlier: Heap, cursor: Cursor, query: Query?) -> Bool {
+  @has_same_blocks(earlier)
+    and earlier.walk_of(cursor) is none
+    and @owns(cursor)
+    and @walk_of(cursor) is some(walk)
+    and identical(walk.live_at_start, @arena.ledger)
+    and walk.query() == query
+    and walk.erased() == @arena.erased
+    and every at: Offset {
+      walk.times_due(@arena, at) == Int(@arena.is_broken(at))
+        and if @arena.is_broken(at) { walk.will_reach(at) }
+    }
 }
 
 spec fn Heap.keeps_census(self, earlier: Heap, cursor: Cursor) -> Bool {

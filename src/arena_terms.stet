@@ -121,6 +121,9 @@ pub spec fn Arena.keeps_contents(self, earlier: Arena, from: Int, to: Int, size:
 
 internal spec fn Block.is_from(self, heap_id: HeapId) -> Bool { @heap_id == heap_id }
 
+// Whether a block was made after the other mark was taken, and before this one.
+pub spec fn Mark.is_later_than(self, other: Mark) -> Bool { @next_stamp > other.next_stamp }
+
 // Whether the block with this header was made before the mark was taken.
 internal spec fn Mark.follows(self, header: Header) -> Bool { header.stamp < @next_stamp }
 

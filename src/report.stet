@@ -35,18 +35,26 @@ internal spec fn Report.erased(self) -> Erasures {
   Erasures { count: @erased_count, last: @last_erased }
 }
 
-// The number of owners that the table has room for.
-pub spec fn Report.row_count(self) -> Int { @tally.row_count() }
+// What it looks for, if it's a search's.
+internal spec fn Report.query(self) -> Query? { (try @search).value.sought() }
 
-// Whether the totals are those of the counted blocks, with each taken once.
-pub spec fn Report.is_tallied(self) -> Bool { @tally.is_tallied() }
+// Whether its table has room for just this many owners, and so has its survivors' if it has any.
+pub spec fn Report.has_rows(self, count: Int) -> Bool {
+  @tally.row_count() == count and if @search is some(search) { search.value.row_count() == count }
+}
+
+// Whether the totals are those of the counted blocks, with each taken once, and any survivors are
+// drawn from the same blocks.
+pub spec fn Report.is_tallied(self) -> Bool {
+  @tally.is_tallied() and if @search is some(search) { search.value.is_drawn_from(@tally.blocks) }
+}
 
 internal fn Report.new(live: Total, erased: Erasures, highest_owner: Owner) -> Report {
   claim result.live == live,
     result.erased() == erased,
     result.broken_headers.is_empty(),
-    result.row_count() == highest_owner + 1
-  claim result.counted_blocks().is_empty(), result.is_tallied()
+    result.has_rows(highest_owner + 1)
+  claim result.counted_blocks().is_empty(), result.is_tallied(), result.query() is none
 
   Report {
     live,
@@ -58,13 +66,21 @@ internal fn Report.new(live: Total, erased: Erasures, highest_owner: Owner) -> R
 
 // Makes this a search's report. It has to be called before any block is counted.
 internal fn Report.look_for(edit self, query: Query, highest_owner: Owner) {
+  claim @query() == query
+  claim if (old self).is_tallied() and @counted_blocks().is_empty() { @is_tallied() }
+  claim if (old self).has_rows(highest_owner + 1) { @has_rows(highest_owner + 1) }
+
   @search = Box.of(Survivors.new(query, highest_owner))
 }
 
 internal fn Report.count(edit self, at: Offset, header: Header) {
   claim identical(@counted_blocks(), (old self).counted_blocks().with_entry(at, header))
   claim if (old self).is_tallied() and not (old self).counted_blocks().has(at) { @is_tallied() }
-  claim if header.owner < (old self).row_count() { @row_count() == (old self).row_count() }
+  claim every rows: Size {
+    if (old self).has_rows(rows) and header.owner < rows { @has_rows(rows) }
+  }
+
+  claim @query() == (old self).query()
 
   if edit @search is some(search) { search.value.consider(at, header, @tally.blocks) }
   @tally.count(at, header)

@@ -2,6 +2,10 @@
 
 part of search
 
+pub spec fn Query.is_for(self, heap_id: HeapId) -> Bool {
+  @after.heap_id == heap_id and @before.heap_id == heap_id
+}
+
 // Whether a block is a survivor, given that it was live at the start.
 pub spec fn Query.wants(self, header: Header) -> Bool {
   not @after.follows(header)

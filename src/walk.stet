@@ -33,6 +33,7 @@ pub fn Walk.start(arena: Arena) -> Walk {
   claim result.is_on_boundary(arena), identical(result.live_at_start, arena.ledger)
   claim if arena.is_sound() { result.is_accurate(arena) }
   claim result.has_met_no_damage(), result.covers(arena), result.erased() == arena.erased
+  claim result.query() is none
 
   Walk {
     first_new_stamp: arena.next_stamp,
@@ -45,6 +46,11 @@ pub fn Walk.start(arena: Arena) -> Walk {
 }
 
 pub fn Walk.start_search(arena: Arena, query: Query) -> Walk {
+  claim result.is_on_boundary(arena), identical(result.live_at_start, arena.ledger)
+  claim if arena.is_sound() { result.is_accurate(arena) }
+  claim result.has_met_no_damage(), result.covers(arena), result.erased() == arena.erased
+  claim result.query() == query
+
   var walk = Walk.start(arena)
   walk.report.look_for(query, arena.highest_owner)
   walk
@@ -55,6 +61,7 @@ pub fn Walk.is_done(self) -> Bool { @position > @last_header }
 pub fn Walk.into_report(take self) -> Report {
   claim if @is_consistent() and @is_done() { is_census_of(result, @live_at_start) }
   claim result.broken_headers == @broken_headers(), result.erased() == @erased()
+  claim result.query() == @query()
 
   take @report
 }

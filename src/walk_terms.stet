@@ -13,6 +13,9 @@ pub spec fn is_census_of(report: Report, live: Ledger) -> Bool {
     }
 }
 
+// What a report's search looked for, or none if it was a plain census.
+pub spec fn query_of(report: Report) -> Query? { report.query() }
+
 spec fn lists_as_broken(report: Report, at: Offset) -> Bool {
   any header in report.broken_headers { header.at == at and not header.is_free }
 }
@@ -33,8 +36,8 @@ pub spec fn Walk.is_consistent(self) -> Bool {
     and (every at, _ in @live_at_start {
       @unread.has(at) or counted.has(at) or lists_as_broken(@report, at)
     })
-    // The table has had room for every owner from the start, so it has never grown.
-    and @report.row_count() == @first_row_count
+    // Each table has had room for every owner from the start, so it has never grown.
+    and @report.has_rows(@first_row_count)
     and every _, header in @live_at_start { header.owner < @first_row_count }
 }
 
@@ -63,6 +66,7 @@ pub spec fn Walk.continues(self, earlier: Walk) -> Bool {
     and @first_new_stamp == earlier.first_new_stamp
     and @first_row_count == earlier.first_row_count
     and @erased() == earlier.erased()
+    and @query() == earlier.query()
 }
 
 // Whether every header in the arena is between the cursor and where the walk will stop.
@@ -74,6 +78,7 @@ pub spec fn Walk.covers(self, arena: Arena) -> Bool {
 
 pub spec fn Walk.will_reach(self, at: Offset) -> Bool { at <= @last_header }
 pub spec fn Walk.erased(self) -> Erasures { @report.erased() }
+pub spec fn Walk.query(self) -> Query? { @report.query() }
 pub spec fn Walk.broken_headers(self) -> [BrokenHeader] { @report.broken_headers }
 pub spec fn Walk.has_met_no_damage(self) -> Bool { @broken_headers().is_empty() }
 
