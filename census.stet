@@ -86,6 +86,10 @@ pub unique type Heap {
   }
   // No call makes a broken header vanish without counting it, or counts any other.
   claim every pub method except [bytes, memory] { @arena.has_counted_erasures(old @arena) }
+  // Only making a block changes the mark.
+  claim every pub method except [bytes, memory, allocate, resize] {
+    @arena.mark() == (old @arena).mark()
+  }
   // A block that was freed or resized stays stale for good.
   claim every pub method except [bytes, memory] {
     every block: Block {
@@ -115,6 +119,7 @@ pub fn Heap.allocate(edit self, size: Size, owner: Owner) -> Block fails OutOfMe
   }
 
   claim if succeeds { @arena.has_added(was, was.ledger, result, size, owner) }
+  claim if succeeds { @arena.has_made(was, result) }
   claim @arena.keeps_bytes(was, was.ledger)
   claim header.Header.read.calls.size <= 1 + old @censuses.size
   claim never panics except [take_stamp, Total.plus, Erasures.followed_by]
@@ -187,6 +192,7 @@ pub fn Heap.resize(edit self, block: Block, size: Size) -> Block
   }
 
   claim @arena.keeps_bytes(was, others)
+  claim if succeeds { @arena.has_made(was, result) }
 
   // It may read the block's own header, its two neighbors' and the gap's, and so may each census.
   claim header.Header.read.calls.size <= 4 + 4 * old @censuses.size
@@ -224,6 +230,7 @@ pub fn Heap.memory(self) -> edit [u8] { @arena.bytes_in(0, @arena.memory.size) }
 // Names this moment, for good. Two marks of a heap are equal if no block was made between them. A
 // block is made by the `allocate` or `resize` that returns it.
 pub fn Heap.mark(self) -> Mark {
+  claim result == @arena.mark()
   claim header.Header.read never called
   claim never allocates
   claim never panics

@@ -11,8 +11,8 @@ import ./header {
 }
 import ./layout { Extent, Layout, Offset }
 import ./ledger {
-  Ledger, end_of_block, has_no_room, has_room, is_between_blocks, is_first_fit, is_resized_to,
-  is_total_of,
+  Ledger, end_of_block, has_distinct_ages, has_no_room, has_room, is_between_blocks, is_first_fit,
+  is_resized_to, is_total_of,
 }
 import ./report { BrokenHeader, Erasures }
 import ./tally { Total }
@@ -93,6 +93,7 @@ pub type Arena {
   claim every _, header in @ledger {
     free_stamp < header.stamp < @next_stamp and header.owner <= @highest_owner
   }
+  claim has_distinct_ages(@ledger)
 
 pub fn Arena.new(capacity: Offset, id: HeapId) -> Arena {
   claim result.id == id, result.layout.capacity == capacity, result.layout.has_merged_gaps()
@@ -106,10 +107,19 @@ pub fn Arena.new(capacity: Offset, id: HeapId) -> Arena {
   Arena { id, memory, layout: Layout.new(capacity) }
 }
 
-pub fn Arena.mark(self) -> Mark { Mark { heap_id: @id, next_stamp: @next_stamp } }
+pub fn Arena.mark(self) -> Mark {
+  claim result.heap_id == @id, every _, header in @ledger { result.follows(header) }
+
+  Mark { heap_id: @id, next_stamp: @next_stamp }
+}
 
 // The mark that the arena had when it was new.
-pub fn Arena.beginning(self) -> Mark { Mark { heap_id: @id, next_stamp: free_stamp + 1 } }
+pub fn Arena.beginning(self) -> Mark {
+  claim result.heap_id == @id, every _, header in @ledger { not result.follows(header) }
+  claim not result.is_later_than(@mark())
+
+  Mark { heap_id: @id, next_stamp: free_stamp + 1 }
+}
 
 // Lends the bytes from `start` up to `end`.
 pub fn Arena.bytes_in(self, start: Size, end: Size) -> edit [u8] { @memory[start..end] }

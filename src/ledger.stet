@@ -48,6 +48,14 @@ pub spec fn is_between_blocks(ledger: Ledger, capacity: Int, at: Int) -> Bool {
       or any start, header in ledger { at == start or at == end_of_block(start, header.size) })
 }
 
+// Whether no two blocks are the same age.
+pub spec fn has_distinct_ages(ledger: Ledger) -> Bool {
+  opaque
+  every at, header in ledger {
+    every other, rival in ledger { at == other or header.stamp != rival.stamp }
+  }
+}
+
 pub spec fn is_total_of(total: Total, ledger: Ledger) -> Bool {
   total.blocks == ledger.size()
     and total.bytes == ledger.entry_list().sum(entry => entry.value.size)

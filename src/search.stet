@@ -41,7 +41,11 @@ pub fn Query.check(self, heap_id: HeapId) fails WrongHeap | MarksOutOfOrder {
 pub data Survivor { block: Block, owner: Owner, size: u32 }
 
 // Returns the moment just after it was made. A search that starts there gives the next page.
-pub fn Survivor.mark(self) -> Mark { Mark.just_after(@block) }
+pub fn Survivor.mark(self) -> Mark {
+  claim result.is_just_after(@block)
+
+  Mark.just_after(@block)
+}
 
 // The blocks that were live when a search started, and that match its query.
 pub type Survivors {
