@@ -1,9 +1,10 @@
 // Laws about several calls. This file is only here for its proofs, and users can't import it.
 
-import ./census { Block, Heap, Offset, Owner, Report, SizeClass, Total, WrongHeap }
+import ./census { Block, Heap, Offset, Owner, Report, SizeClass, Survivor, Total, WrongHeap }
 import ./src/arena { contents_are_no_header }
 import ./src/ledger { Ledger, is_in_class, is_total_of, is_total_where }
-import ./src/walk { counted_all, is_census_of }
+import ./src/search { Query, has_entry_at }
+import ./src/walk { counted_all, found_all, is_census_of, is_search_of, query_of }
 
 // `bytes` lends exactly the bytes of a live block, and refuses any other.
 pub fn read_block(heap: Heap, block: Block) -> List<u8> {
@@ -68,6 +69,68 @@ pub proof fn totals_are_exact(report: Report, live: Ledger, owner: Owner, class:
   )
 
   counted_all(report, live)
+}
+
+// A finished census has survivors just if it was a search, and then they're the right ones.
+pub proof fn searches_are_true(report: Report, live: Ledger) {
+  require is_census_of(report, live)
+  claim if query_of(report) is some(query) {
+    is_search_of(report, live, query)
+  } else {
+    report.survivors() is none
+  }
+}
+
+// If it lists no broken header, a finished search has the exact totals of the survivors, and lists
+// the oldest of them.
+pub proof fn survivors_are_exact(
+  report: Report,
+  live: Ledger,
+  query: Query,
+  owner: Owner,
+  class: SizeClass,
+) {
+  require is_search_of(report, live, query), report.broken_headers.is_empty()
+
+  spec survivors = live.filter((_, header) => query.wants(header))
+  claim report.survivors() is some(found)
+    and query.lists(survivors, found.oldest)
+    and is_total_of(found.total(), survivors)
+    and is_total_where(found.by_owner(owner), survivors, header => header.owner == owner)
+    and is_total_where(found.by_size(class), survivors, header => is_in_class(header.size, class))
+    and is_total_where(
+      found.by_owner_and_size(owner, class),
+      survivors,
+      header => header.owner == owner and is_in_class(header.size, class),
+    )
+
+  found_all(report, live, query, survivors)
+}
+
+// `heap` is as it was when the search started. A listed handle is the very one that its block had
+// then, so it's refused for good once that block is freed or resized.
+pub proof fn handles_are_genuine(heap: Heap, report: Report, query: Query, block: Block) {
+  require is_search_of(report, heap.arena.ledger, query), query.is_for(heap.arena.id)
+  claim report.survivors() is some(found) and every entry in found.oldest {
+    heap.arena.owns(entry.block)
+      and heap.arena.holds(entry.block)
+      and if heap.arena.owns(block) and heap.arena.holds(block) {
+        (block == entry.block) == (block.header_start() == entry.block.header_start())
+      }
+  }
+}
+
+// No leak falls between two pages, or is on both. A search from the last entry's mark wants just
+// the survivors that weren't listed.
+pub proof fn pages_meet(heap: Heap, query: Query, page: [Survivor]) {
+  spec survivors = heap.arena.ledger.filter((_, header) => query.wants(header))
+
+  require query.lists(survivors, page), not page.is_empty()
+
+  claim every at, header in heap.arena.ledger {
+    (Query { ..query, after: page[page.size - 1].mark() }).wants(header)
+      == (query.wants(header) and not has_entry_at(page, at))
+  }
 }
 
 // Live blocks are inside the heap and don't overlap, even if every header is broken or forged.

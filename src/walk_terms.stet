@@ -13,6 +13,20 @@ pub spec fn is_census_of(report: Report, live: Ledger) -> Bool {
     }
 }
 
+// Whether a report is a true search of these blocks. It has counted each one that the query wants
+// once, unless it lists that block's header as broken. It has counted nothing else, and lists the
+// oldest that it counted.
+pub spec fn is_search_of(report: Report, live: Ledger, query: Query) -> Bool {
+  found = report.survivors() else return false
+  counted = found.counted_blocks()
+  found.is_tallied()
+    and (every at, header in counted { live.get(at) == header and query.wants(header) })
+    and (every at, header in live {
+      if query.wants(header) { counted.has(at) or lists_as_broken(report, at) }
+    })
+    and query.lists(counted, found.oldest)
+}
+
 // What a report's search looked for, or none if it was a plain census.
 pub spec fn query_of(report: Report) -> Query? { report.query() }
 
