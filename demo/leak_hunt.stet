@@ -1,0 +1,43 @@
+// A radio replaces a packet on every tick, and during one job it forgets to free a few. A search
+// finds them a page at a time while the radio carries on.
+
+import census { Block, Heap, Mark, Report }
+
+const radio = 1
+
+type Controller { heap: Heap, packets: Deque<Block> = Deque() }
+
+fn Controller.tick(edit self, is_leaky: Bool = false) {
+  @packets.push_back(@heap.allocate(200, radio))
+  if @packets.size > 20 and @packets.pop_front() is some(sent) and not is_leaky { @heap.free(sent) }
+}
+
+fn Controller.search(edit self, after: Mark, before: Mark) -> Report {
+  cursor = @heap.start_search(limit: 2, after, before)
+  loop {
+    @tick()
+    if @heap.advance(cursor, budget: 8) is some(report) { return report }
+  }
+}
+
+fn main() {
+  var controller = Controller { heap: Heap.new(64 * 1024) }
+  var start = controller.heap.mark()
+  for tick in 1..=100 { controller.tick(is_leaky: tick % 30 == 0) }
+  end = controller.heap.mark()
+
+  // The job's last packets are still in use, so let them drain.
+  for _ in 0..20 { controller.tick() }
+
+  loop {
+    report = controller.search(start, end)
+    found = report.survivors() else panic("it was a search")
+    Console.print("{found.total().blocks} left, of {report.live.blocks} live")
+    for leak in found.oldest {
+      Console.print("  {leak.size} bytes at {leak.block.offset()}, of owner {leak.owner}")
+      controller.heap.free(leak.block)
+    }
+
+    start = found.oldest.last()?.mark() else return
+  }
+}
