@@ -5,7 +5,6 @@
 
 part search_terms
 
-import hint
 import ./arena { Block, HeapId, Mark, WrongHeap }
 import ./header { Header, Owner, Stamp }
 import ./layout { Offset }
@@ -71,8 +70,6 @@ internal fn Survivors.consider(edit self, at: Offset, header: Header, seen: Proo
   claim if (old self).is_drawn_from(seen) and not seen.has(at) {
     @is_drawn_from(seen.with_entry(at, header))
   }
-
-  hint.no_inline()  // This stays out of a plain census's loop.
 
   if not @query.matches(header) { return }
   @tally.count(at, header)
