@@ -27,6 +27,47 @@ fn main() {
 demo/main.stet is a longer example, which also finds a buffer overrun. Build it with
 `stet build demo/main.stet -o tmp/demo`, and run `tmp/demo`.
 
+## Hunting a leak
+
+Mark the start and the end of a job, let the program run on, and then search for the job's blocks that
+are left. Those are its *survivors.*
+
+```stet
+import local/census { Heap }
+
+fn main() {
+  var heap = Heap.new(64 * 1024)
+  var packet = heap.allocate(100, owner: 1)
+
+  start = heap.mark()
+  scratch = heap.allocate(50, owner: 2)
+  _ = heap.allocate(30, owner: 2)  // This one leaks.
+  end = heap.mark()
+  heap.free(scratch)
+
+  cursor = heap.start_search(limit: 10, after: start, before: end)
+  loop {
+    // The program carries on, and the search gets one header a turn.
+    packet = heap.resize(packet, 300)
+    report = heap.advance(cursor, budget: 1) else continue
+    found = report.survivors() else panic("it was a search")
+    Console.print("blocks left: {found.total().blocks}")  // blocks left: 1
+    for leak in found.oldest {
+      Console.print("owner {leak.owner} leaked {leak.size} bytes")  // owner 2 leaked 30 bytes
+      heap.free(leak.block)
+    }
+
+    return
+  }
+}
+```
+
+If there are more survivors than the limit, search again with the last one's `mark()` as `after`, and
+the same `before`. demo/leak_hunt.stet does that, and `stet run demo/leak_hunt.stet` runs it.
+
+A block is *made* by the `allocate` or `resize` that returned it. So a resize makes it the newest
+block, even if it doesn't move, and one that's resized after the job's end is no longer the job's.
+
 ## Calls
 
 | On a `Heap` | What it does |
@@ -38,14 +79,17 @@ demo/main.stet is a longer example, which also finds a buffer overrun. Build it 
 | `bytes(block)` | Returns its bytes, to read or change in place. |
 | `memory()` | Returns all of the heap's bytes, for a driver that uses `block.offset()`. |
 | `start_census()` | Returns a `Cursor`. Any number of censuses can run at once. |
+| `mark()` | Returns a `Mark`, which names this moment and never expires. Two of a heap's are equal if no block was made between them. |
+| `start_search(limit, after, before, owner, class)` | Returns the `Cursor` of a census that also finds the blocks that are live now, were made between the marks, and have that owner and size class. `limit` is 0 to 1,000. The rest may be left out, and the marks are then the heap's beginning and now. |
 | `advance(cursor, budget)` | Reads at most `budget` headers, and returns the `Report` if that finishes it. |
 | `position(cursor)` | Returns the offset that the census has reached. |
 | `cancel_census(cursor)` | Drops a census. |
 
 A call fails with `OutOfMemory` if no gap is large enough, `BadBlock` if the block is `:stale` or has
-a `:broken_header`, and `CensusEnded` if the census is over. Ahead of those, it fails with `WrongHeap`
-if the `Block` or `Cursor` came from a heap with a different id. Heaps with the same id can't be told
-apart, so one may take the other's for its own. Give each of your heaps its own id.
+a `:broken_header`, `CensusEnded` if the census is over, and `MarksOutOfOrder` if `after` is later than
+`before`. Ahead of those, it fails with `WrongHeap` if a `Block`, `Cursor` or `Mark` came from a heap
+with a different id. Heaps with the same id can't be told apart, so one may take the other's for its
+own. Give each of your heaps its own id.
 
 | On a `Report` | What it is |
 |-|-|
@@ -55,10 +99,21 @@ apart, so one may take the other's for its own. Give each of your heaps its own 
 | `erased_count` | How many broken headers had been erased, in the heap's whole life, when the census started. |
 | `last_erased` | The latest of those, as it was just before, or none. Of several in one call, it's the highest. |
 | `unreadable()` | The part of `live` that's under no owner or size, because its headers were broken. |
+| `survivors()` | A search's `Survivors`, or none for a plain census. The rest of the report is about the whole heap either way. |
 
 A free block's broken header is *erased* when an `allocate`, `resize` or `free` overwrites it or merges
 it away. The heap counts those whether or not a census is running. So to find an overrun, look at both
 `broken_headers` and `erased_count`.
+
+| On `Survivors` | What it is |
+|-|-|
+| `total()` | The `Total` of them all, whatever the limit. A block whose header was found broken isn't among them. |
+| `by_owner(owner)`, `by_size(class)`, `by_owner_and_size(owner, class)` | A part of that total. |
+| `oldest` | A list of the oldest, oldest first, as many as the limit allows. |
+
+Each `Survivor` in that list has its `owner`, its `size`, the `block` that `allocate` or `resize`
+returned, and the `mark()` of the moment just after it was made. One that's freed or resized while the
+search runs is still counted and listed as it was, and its `block` is then stale.
 
 ## How it works
 
@@ -67,6 +122,9 @@ The checksum is a CRC-32C, which random bytes pass about one time in four billio
 
 A cursor counts the blocks that are older than its census. Just before a call splits, merges or resizes
 blocks, each census reads those that it hasn't reached, and a cursor that's among them moves past them.
+
+A mark is the stamp that the next block will take. A search looks at each header that its census
+counts, and keeps those whose stamps are between its marks.
 
 Where blocks start is also kept outside the heap, in bitmaps that take another 3% of its size. So a
 stray write can't mislead the allocator, and a cursor can step over a broken header to the next one.
@@ -77,6 +135,11 @@ Allocating, freeing and resizing take time that's logarithmic in the heap's size
 block moves. They read at most four headers, and each running census adds at most four more. A
 census's table takes 528 bytes of the host's memory for each owner up to the highest that's been used,
 and is made when it starts. After that, a census asks for memory only to list a broken header.
+
+A search reads just the headers that a census would. When it starts, it takes a second table, and 24
+bytes for each entry that its limit allows. It keeps its list in order as it goes, so finishing takes
+no sort, but a survivor may move every entry along. In the worst order, a search took about 30 ns a
+block with a limit of 0, 40 ns with 10, and 400 ns with 1,000.
 
 These times are from bench/main.stet, on a shared x86-64 server. Blocks are freed at random, so the
 larger heaps mostly wait for memory.
@@ -91,7 +154,7 @@ larger heaps mostly wait for memory.
 
 The main claims are in census.stet, proved.stet and src/header_proofs.stet. They compare the heap with
 a ledger of its live blocks (src/ledger.stet), which exists only in the proofs and costs nothing at
-run time.
+run time. All that's said here of a census is proved of a search too.
 
 These hold whatever is written to the heap's memory:
 
@@ -100,8 +163,11 @@ These hold whatever is written to the heap's memory:
 - **A block goes in the lowest gap that has room,** and `OutOfMemory` means that none has. A resized
   block moves only if it doesn't fit where it is. An `allocate`, `resize` or `free` that fails
   changes nothing.
-- **A heap never acts on a block or cursor from a heap with a different id.** The call fails with
-  `WrongHeap` and changes nothing. A heap's own blocks and cursors never get that failure.
+- **A heap never acts on a block, cursor or mark from a heap with a different id.** The call fails
+  with `WrongHeap` and changes nothing. A heap's own never get that failure. Otherwise `start_search`
+  fails just when its marks are out of order, and changes nothing then either.
+- Taking a mark reads no header and asks for no memory. Each `allocate` or `resize` that succeeds makes
+  the mark later, and no other call changes it.
 - **No cursor is ever left inside a block,** live or free. It's always where a live block starts or
   ends, or at an end of the heap.
 - **A census changes neither where an allocation lands nor what's counted as erased.** Starting,
@@ -133,25 +199,33 @@ headers may be broken.
 - **A census counts each block that was live at its start exactly once,** with the owner and size that
   it had then, unless it lists that block's header as broken. It counts nothing else. A report that
   lists none has exact totals, and in a heap where no header has ever been broken, none is listed.
+- **A search counts each survivor exactly once,** unless it lists that block's header as broken, and
+  counts nothing else. **It lists just the oldest that it counted, in order,** as many as the limit
+  allows, with the owner and size that each had at the start. A plain census has no survivors.
+- **A listed handle never names another block.** It's the `Block` that the survivor had at the start.
+- If a search lists no broken header, then among the same live blocks, one from its last entry's mark
+  looks for just the survivors that weren't listed.
 - A resize keeps the block's owner, and as many of its bytes as fit.
 - A `Block` from this heap is accepted just when it's live and its header isn't broken. Once it's been
   freed or resized, it's refused for good.
-- A census's table never grows after it starts.
+- A census's table never grows after it starts, and nor does a search's second one.
 
 A project that imports the package proves part of this again at its first release, which takes about
 a minute of processor time.
 
 ## What's only tested
 
-- A running census asks for memory only to list a broken header, and counting erased ones asks for
-  none. Tests count the bytes that calls ask for, in heaps of up to a million blocks.
+- A running census or search asks for memory only to list a broken header, and counting erased ones
+  asks for none. A search needs no more for a fuller heap with the same highest owner. Tests count the
+  bytes that calls ask for, in heaps of up to a million blocks.
+- A block that a search reports as broken isn't among its survivors too.
 - A header fails its checksum if four, five or six of its bits flip, or any run of them is inverted.
 - Which of `:stale` and `:broken_header` a caller gets, and the failures' messages.
-- `start_census`, `cancel_census`, `position` and a `Report`'s calls don't panic. Their indexes and
-  sums are proved safe or checked at run time.
+- `start_census`, `start_search`, `cancel_census`, `position` and the calls that read a report don't
+  panic. Their indexes and sums are proved safe or checked at run time.
 
 The tests also compare the heap with a plain list of blocks, through random calls, overlapping censuses
-and flipped bits, and try each of a stamp's 56 bits. Scripts run a heap of the largest size, and one
-that has used 2^24 stamps.
+and searches, and flipped bits, and try each of a stamp's 56 bits. Scripts run a heap of the largest
+size and one that has used 2^24 stamps, and check that an importer can compare marks and blocks.
 
 Nothing checks that calls take logarithmic time.
