@@ -211,7 +211,7 @@ headers may be broken.
 - A census's table never grows after it starts, and nor does a search's second one.
 
 A project that imports the package proves part of this again at its first release, which takes about
-a minute of processor time.
+two minutes of processor time.
 
 ## What's only tested
 
