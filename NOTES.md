@@ -13,19 +13,23 @@ None.
 6. A broken header is reported, is never believed, and doesn't stop the rest of the heap or the census.
    One that broke before a census started, and that I haven't repaired, is either in its
    `broken_headers` or counted in its `erased_count`, and never both.
-7. A `Block` that was freed or resized never names another block, however old the heap is.
+7. A `Block` that was freed, resized or handed over never names another block, however old the heap is.
 8. Each running census adds at most four header reads to a call, and asks for memory only to list a
    broken header.
 9. A heap never acts on a block, cursor or mark from a heap with a different id.
 10. Counting erased headers adds at most three header reads to a call, and asks for no memory.
 11. A search counts each survivor whose header it can read exactly once, lists just the oldest of them
-    in order, and counts and lists nothing else, whatever the budgets and whatever I allocate, resize
-    or free meanwhile.
+    in order, and counts and lists nothing else, whatever the budgets and whatever I allocate, resize,
+    hand over or free meanwhile.
 12. A listed handle never names another block.
 13. Every rule for a census holds for a search too.
 14. A search reads no more headers than a plain census would. It asks for its memory when it starts,
     and needs no more for a fuller heap.
 15. Taking a mark changes nothing, reads no header and asks for no memory. Marks never expire.
+16. A hand-over never moves a block, changes what I stored, or changes where a later allocation lands.
+17. A hand-over needs no free room in the heap, and copies none of the block's bytes.
+18. A hand-over rewrites only the block's own header. It fails just as a free would, and then changes
+    nothing.
 
 Rules 1, 7, 11 and 12 assume that no header is *forged,* which means changed into another that passes
 every check. So do rule 5, for the bytes that a resize moves, and rules 8 and 14, for memory. A forged
@@ -44,7 +48,11 @@ heap.
 - A block takes its size rounded up to 16, plus its header, and its offset is a multiple of 16. A
   size of 0 is allowed. A report's bytes are the sizes that were asked for.
 - A new block's bytes, and those that a resize adds, aren't cleared.
-- A resize makes the old `Block` stale, even if it didn't move.
+- A resize makes the old `Block` stale, even if it didn't move. So does a hand-over, even to the owner
+  that the block already has. For marks, both count as making the block.
+- A census or a search that's running when a block is handed over counts it under the owner that it had
+  at the start. If the new header then breaks ahead of the cursor, that's listed as well, as it is
+  after a resize.
 - A census stops at what was the highest header when it started. It may miss one that breaks above
   that, and does miss one that breaks behind its cursor. The next census reports those.
 - A resize that doesn't move rewrites the header of a gap just after the block, and so erases it if
@@ -55,4 +63,4 @@ heap.
   second mark, it then finds no block that's newer than the search. As a first mark with no second,
   it's out of order.
 - The checksum is against accidents, so a header can also be forged on purpose.
-- The stamps last for 2^56 - 2 allocations and resizes, and the next one panics.
+- The stamps last for 2^56 - 2 allocations, resizes and hand-overs, and the next one panics.
