@@ -87,10 +87,10 @@ pub unique type Heap {
   // No call makes a broken header vanish without counting it, or counts any other.
   claim every pub method except [bytes, memory] { @arena.has_counted_erasures(old @arena) }
   // Only making a block changes the mark.
-  claim every pub method except [bytes, memory, allocate, resize] {
+  claim every pub method except [bytes, memory, allocate, resize, hand_over] {
     @arena.mark() == (old @arena).mark()
   }
-  // A block that was freed or resized stays stale for good.
+  // A block that was freed, resized or handed over stays stale for good.
   claim every pub method except [bytes, memory] {
     every block: Block {
       if (old @arena).has_retired(block) { @arena.has_retired(block) }
@@ -217,6 +217,14 @@ pub fn Heap.resize(edit self, block: Block, size: Size) -> Block
   resized
 }
 
+// Gives a block to `owner`, and leaves its bytes where they are. Use the result from now on, since
+// `block` is stale even if the owner is the same.
+pub fn Heap.hand_over(edit self, block: Block, owner: Owner) -> Block fails WrongHeap | BadBlock {
+  found = @arena.locate(block)
+  @settle(found.extent)
+  @arena.hand_over(found, owner)
+}
+
 // Returns a block's bytes, to read or to change in place.
 pub fn Heap.bytes(self, block: Block) -> edit [u8] fails WrongHeap | BadBlock {
   size = @arena.locate(block).header.size
@@ -228,7 +236,7 @@ pub fn Heap.bytes(self, block: Block) -> edit [u8] fails WrongHeap | BadBlock {
 pub fn Heap.memory(self) -> edit [u8] { @arena.bytes_in(0, @arena.memory.size) }
 
 // Names this moment, for good. Two marks of a heap are equal if no block was made between them. A
-// block is made by the `allocate` or `resize` that returns it.
+// block is made by the `allocate`, `resize` or `hand_over` that returns it.
 pub fn Heap.mark(self) -> Mark {
   claim result == @arena.mark()
   claim header.Header.read never called
@@ -239,7 +247,7 @@ pub fn Heap.mark(self) -> Mark {
 }
 
 // Starts a census of the blocks that are live now. Any number can run at once, but each one adds a
-// little to every allocation, resize and free until it has finished or been canceled.
+// little to every allocation, resize, hand-over and free until it has finished or been canceled.
 pub fn Heap.start_census(edit self) -> Cursor {
   claim header.Header.read never called
   claim @has_just_started(old self, result, none)

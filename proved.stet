@@ -108,7 +108,7 @@ pub proof fn survivors_are_exact(
 }
 
 // `heap` is as it was when the search started. A listed handle is the very one that its block had
-// then, so it's refused for good once that block is freed or resized.
+// then, so it's refused for good once that block is freed, resized or handed over.
 pub proof fn handles_are_genuine(heap: Heap, report: Report, query: Query, block: Block) {
   require is_search_of(report, heap.arena.ledger, query), query.is_for(heap.arena.id)
   claim report.survivors() is some(found) and every entry in found.oldest {

@@ -20,7 +20,7 @@ import ./tally { Total }
 // The caller's name for a heap. Heaps with the same id can't be told apart.
 pub type HeapId = Int where 0 <= it <= 255
 
-// Names a live block until it's freed or resized, and nothing after that.
+// Names a live block until it's freed, resized or handed over, and nothing after that.
 // The id and the start are narrow, so that a Block takes 16 bytes.
 pub type Block { heap_id: u8, start: u32, internal readonly stamp: Stamp }
 
@@ -65,7 +65,7 @@ pub type BadBlock = stale | broken_header
 BadBlock is Shown {
   fn text(self) -> Text {
     match self {
-      :stale => "the block has been freed or resized"
+      :stale => "the block has been freed, resized or handed over"
       :broken_header => "the block's header is broken"
     }
   }
@@ -301,6 +301,18 @@ pub fn Arena.resize(edit self, block: Located, plan: ResizePlan, size: Size) -> 
     @memory.size,
   )
   resized
+}
+
+// Rewrites a block's header with a new owner and the next stamp, and leaves the layout alone.
+pub fn Arena.hand_over(edit self, block: Located, owner: Owner) -> Block {
+  proved require @is_located(block)
+
+  start = block.extent.start
+  header = Header { stamp: take_stamp(edit @next_stamp), owner, size: block.header.size }
+  @highest_owner = max(@highest_owner, owner)
+  header.write(edit @memory, start)
+  @ledger = proof_only(@ledger.with_entry(start, header))
+  Block.at(@id, start, header)
 }
 
 // This is a function of its own so that a claim can name its panic.

@@ -140,12 +140,12 @@ internal spec fn Mark.follows(self, header: Header) -> Bool { header.stamp < @ne
 // Whether `block` came from a heap with this one's id.
 pub spec fn Arena.owns(self, block: Block) -> Bool { block.heap_id == @id }
 
-// Whether `block` is live, and hasn't been resized.
+// Whether `block` is live, and hasn't been resized or handed over.
 pub spec fn Arena.holds(self, block: Block) -> Bool {
   @ledger.get(block.start)?.stamp == block.stamp
 }
 
-// Whether `block` has been freed or resized. No later block can have its stamp.
+// Whether `block` has been freed, resized or handed over. No later block can have its stamp.
 pub spec fn Arena.has_retired(self, block: Block) -> Bool {
   block.stamp < @next_stamp and not @holds(block)
 }

@@ -14,8 +14,8 @@ pub const header_size = 16
 
 pub type Owner = u8
 
-// Each allocation or resize takes the next stamp, so a stamp both names a block and gives its age.
-// They'd last 45 years at 50 million a second, and are never reused.
+// Each allocation, resize or hand-over takes the next stamp, so a stamp both names a block and
+// gives its age. They'd last 45 years at 50 million a second, and are never reused.
 pub type Stamp = Int where 0 <= it < 1 << 56
 
 // No live block has this stamp.

@@ -35,8 +35,8 @@ pub fn Query.check(self, heap_id: HeapId) fails WrongHeap | MarksOutOfOrder {
   if @after.next_stamp > @before.next_stamp { fail MarksOutOfOrder {} }
 }
 
-// A survivor, as it was when the search started. `block` is stale if it's been freed or resized
-// since.
+// A survivor, as it was when the search started. `block` is stale if it's been freed, resized
+// or handed over since.
 pub data Survivor { block: Block, owner: Owner, size: u32 }
 
 // Returns the moment just after it was made. A search that starts there gives the next page.

@@ -1,8 +1,8 @@
 // One census in progress: a cursor that moves up through the headers, and what it has found so far.
 //
 // A block that was live at the start is counted either when the cursor reaches it or just before
-// it's freed or resized, whichever comes first. It can't be counted twice, since the cursor never
-// goes back, and whatever takes its place has a newer stamp.
+// it's freed, resized or handed over, whichever comes first. It can't be counted twice, since the
+// cursor never goes back, and whatever takes its place has a newer stamp.
 
 part walk_terms, proofs/walk
 

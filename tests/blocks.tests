@@ -66,7 +66,7 @@ test "a block is stale though its old header survives inside another" {
 
 test "each failure says what went wrong" {
   expect "{census.OutOfMemory { size: 9 }}" == "the heap has no room for 9 bytes"
-  expect "{census.BadBlock.stale}" == "the block has been freed or resized"
+  expect "{census.BadBlock.stale}" == "the block has been freed, resized or handed over"
   expect "{census.BadBlock.broken_header}" == "the block's header is broken"
   expect "{census.WrongHeap {}}" == "it belongs to another heap"
   expect "{census.CensusEnded {}}" == "the census has already finished or been canceled"

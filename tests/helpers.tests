@@ -1,4 +1,4 @@
-import census { Block, Cursor, Heap, Report }
+import census { Block, Cursor, Heap, Report, Survivors }
 
 // Allocates blocks of 10, 11, 12... bytes for owners 0, 1, 2... Their headers are 32 bytes apart.
 pub fn allocate_row(edit heap: Heap, count: Size) -> List<Block> {
@@ -12,3 +12,17 @@ pub fn finish(edit heap: Heap, cursor: Cursor) -> Report {
 }
 
 pub fn take_census(edit heap: Heap) -> Report { finish(edit heap, heap.start_census()) }
+
+pub fn survivors_in(report: Report) -> Survivors {
+  report.survivors() else panic("it wasn't a search")
+}
+
+pub fn handles_in(report: Report) -> List<Block> {
+  survivors_in(report).oldest.map(found => found.block)
+}
+
+// Returns the offset, owner and size of each that's listed.
+pub fn entries_in(report: Report) -> List<(Int, Int, Int)> {
+  survivors_in(report).oldest
+    .map(found => (found.block.offset(), Int(found.owner), Int(found.size)))
+}

@@ -1,7 +1,5 @@
-import census {
-  Block, BrokenHeader, Heap, Mark, MarksOutOfOrder, Report, Survivors, Total, WrongHeap,
-}
-import ./helpers { finish, take_census }
+import census { Block, BrokenHeader, Heap, Mark, MarksOutOfOrder, Report, Total, WrongHeap }
+import ./helpers { entries_in, finish, handles_in, survivors_in, take_census }
 
 // A job ran from mark m to mark n. It made b, d and one more block, which has since been freed.
 data Job { heap: Heap, a: Block, b: Block, d: Block, e: Block, m: Mark, n: Mark }
@@ -28,18 +26,6 @@ fn Job.search(
   limit: census.Limit = 10,
 ) -> Report {
   finish(edit @heap, @heap.start_search(limit, after, before, owner, class))
-}
-
-fn survivors_in(report: Report) -> Survivors { report.survivors() else panic("it wasn't a search") }
-
-fn handles_in(report: Report) -> List<Block> {
-  survivors_in(report).oldest.map(found => found.block)
-}
-
-// Returns the offset, owner and size of each that's listed.
-fn entries_in(report: Report) -> List<(Int, Int, Int)> {
-  survivors_in(report).oldest
-    .map(found => (found.block.offset(), Int(found.owner), Int(found.size)))
 }
 
 test "a search finds what a job left, and still reports the whole heap" {
