@@ -25,6 +25,7 @@ test "a block is stale though its successor's stamp differs in only one bit" {
   expect successor.offset() == block.offset()
   expect heap.free(block) fails :stale
   expect heap.resize(block, 1) fails :stale
+  expect heap.hand_over(block, 1) fails :stale
   expect heap.bytes(block) fails :stale
   heap.free(successor)
 }

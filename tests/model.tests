@@ -10,6 +10,7 @@ type Step =
   | allocate(u16, u8)
   | free(u8)
   | resize(u8, u16)
+  | hand_over(u8, u8)
   | start_census
   | take_mark
   | start_search(Picks)
@@ -62,6 +63,7 @@ fn Pair.take_step(edit self, step: Step) {
     :allocate(size, owner) => @allocate(size, owner)
     :free(pick) => if @held.size > 0 { @free(Int(pick) % @held.size) }
     :resize(pick, size) => if @held.size > 0 { @resize(Int(pick) % @held.size, size) }
+    :hand_over(pick, owner) => if @held.size > 0 { @hand_over(Int(pick) % @held.size, owner) }
     :start_census => @start_census()
     :take_mark => @take_mark()
     :start_search(picks) => @start_search(picks)
@@ -121,6 +123,18 @@ fn Pair.resize(edit self, index: Size, size: Size) {
   expect @heap.bytes(block).starts_with(held.contents.first_items(size))
   _ = @held.remove(index)
   @hold(block, plain)
+}
+
+fn Pair.hand_over(edit self, index: Size, owner: u8) {
+  held = @held.remove(index)
+  earlier = copy @heap.memory()
+  block = @heap.hand_over(held.block, owner)
+  expect @heap.hand_over(held.block, owner) fails :stale
+  expect @heap.bytes(block) == held.contents
+
+  at = held.plain.start
+  expect @heap.memory()[..at] == earlier[..at] and @heap.memory()[at + 16..] == earlier[at + 16..]
+  @hold(block, @plain.hand_over(held.plain, owner))
 }
 
 fn Pair.take_mark(edit self) {
@@ -195,7 +209,10 @@ fn Pair.flip_bit(edit self, pick: u8, bit: Size) {
 
   @heap.memory()[at + bit / 8] ^= u8(1) << (bit % 8)
   victim = @held.find_where(held => held.plain.start == at).map(found => @held.remove(found).block)
-  if victim is some(block) { expect @heap.free(block) fails :broken_header }
+  if victim is some(block) {
+    expect @heap.free(block) fails :broken_header
+    expect @heap.hand_over(block, 0) fails :broken_header
+  }
 
   header = BrokenHeader { at, span: boundaries[index + 1] - at, is_free: victim is none }
   @damage.push(Damage { header, bytes: @heap.memory()[at..at + 16] })
@@ -294,7 +311,7 @@ fn random_owner(edit rng: random.Rng) -> u8 {
 fn random_step(edit rng: random.Rng) -> Step {
   pick = u8(rng.below(256))
   size = u16(rng.below(if rng.chance(0.9) { 80 } else { 2500 }))
-  match rng.below(120) {
+  match rng.below(132) {
     0..=34 => :allocate(size, random_owner(edit rng))
     35..=57 => :free(pick)
     58..=75 => :resize(pick, size)
@@ -308,6 +325,7 @@ fn random_step(edit rng: random.Rng) -> Step {
       owner: random_pick(edit rng, 0.3),
       class: random_pick(edit rng, 0.3),
     })
+    88..=99 => :hand_over(pick, random_owner(edit rng))
     else => :advance(pick, u8(rng.below(5)))
   }
 }
@@ -349,7 +367,15 @@ test "every three changes agree with the plain heap, with a cursor on each heade
 
   for _ in 0..3 {
     pick = u8(each(0..3))
-    pair.take_step(each(Step.free(pick), :resize(pick, 0), :resize(pick, 40), :allocate(16, 9)))
+    pair.take_step(
+      each(
+        Step.free(pick),
+        :resize(pick, 0),
+        :resize(pick, 40),
+        :hand_over(pick, 9),
+        :allocate(16, 9),
+      )
+    )
   }
 
   pair.finish_all()
@@ -367,6 +393,8 @@ test "every change agrees with the plain heap, whichever gaps' headers are broke
   pair.take_step(:start_search(search_for_all(3)))
   pick = u8(each(0..4))
   size = u16(each(0, 40, 80, 120))
-  pair.take_step(each(Step.free(pick), :resize(pick, size), :allocate(size, 9)))
+  pair.take_step(
+    each(Step.free(pick), :resize(pick, size), :hand_over(pick, 9), :allocate(size, 9))
+  )
   pair.finish_all()
 }

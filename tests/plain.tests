@@ -50,6 +50,12 @@ pub fn PlainHeap.resize(edit self, block: PlainBlock, size: Int) -> PlainBlock? 
   moved
 }
 
+pub fn PlainHeap.hand_over(edit self, block: PlainBlock, owner: u8) -> PlainBlock {
+  @free(block)
+  @blocks.push(PlainBlock { ..block, owner })
+  PlainBlock { ..block, owner }
+}
+
 pub fn plain_size_class(size: Int) -> Int {
   var class = 0
   while 2.pow(class) <= size { class += 1 }

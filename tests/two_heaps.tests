@@ -10,6 +10,7 @@ test "a heap refuses another's block and cursor, though they're in the same plac
 
   expect b.free(block_a) fails WrongHeap {}
   expect b.resize(block_a, 8) fails WrongHeap {}
+  expect b.hand_over(block_a, 1) fails WrongHeap {}
   expect b.bytes(block_a) fails WrongHeap {}
   expect b.advance(cursor_a, 1) fails WrongHeap {}
   expect b.position(cursor_a) fails WrongHeap {}
@@ -31,6 +32,7 @@ test "another heap's block or cursor is refused ahead of any other failure" {
   for block in blocks {
     expect b.free(block) fails WrongHeap {}
     expect b.resize(block, 2000) fails WrongHeap {}
+    expect b.hand_over(block, 1) fails WrongHeap {}
     expect b.bytes(block) fails WrongHeap {}
   }
 
