@@ -46,6 +46,24 @@ fn check_erasures(edit heap: Heap) {
   check(report.erased_count == 2 and report.last_erased == highest, "the offset is kept")
 }
 
+// If a hand-over copied the block, a million of these would take days.
+fn check_hand_overs(edit heap: Heap) {
+  var large = heap.allocate(capacity - 32, 1)
+  top = heap.allocate(0, 1)
+  heap.bytes(large)[capacity - 33] = 7
+  cursor = heap.start_census()
+  for _ in 0..1_000_000 { large = heap.hand_over(large, 254) }
+  handed = heap.hand_over(top, 254)
+  check(large.offset() == 16 and handed.offset() == capacity, "neither block moves")
+  check(heap.bytes(large)[capacity - 33] == 7, "the last byte is kept")
+
+  both = Total { blocks: 2, bytes: capacity - 32 }
+  check(finish(edit heap, cursor).by_owner(1) == both, "a running census has the first owner")
+  check(finish(edit heap, heap.start_census()).by_owner(254) == both, "a new one has the second")
+  heap.free(large)
+  heap.free(handed)
+}
+
 data Held { block: Block, size: Size, owner: u8 }
 
 fn allocate_random(edit heap: Heap, edit rng: random.Rng) -> Held {
@@ -101,5 +119,6 @@ fn main() {
   var heap = Heap.new(capacity + 15, id: 255)
   check_extremes(edit heap)
   check_erasures(edit heap)
+  check_hand_overs(edit heap)
   check_turnover(edit heap)
 }

@@ -47,6 +47,18 @@ test "no call asks for memory while censuses and searches run, whatever the owne
   expect asked == 0
 }
 
+test "a hand-over asks for no memory, even to an owner that no running table has room for" {
+  var heap = Heap.new(1024)
+  blocks = allocate_row(edit heap, 3)
+  cursors = [heap.start_census(), heap.start_search(10)]
+  asked = sim.bytes_allocated(() => {
+    for block in blocks { _ = heap.hand_over(block, 255) }
+    for cursor in cursors { _ = finish(edit heap, cursor) }
+  })
+
+  expect asked == 0 and take_census(edit heap).by_owner(255).blocks == 3
+}
+
 fn random_size(edit rng: random.Rng) -> Size { rng.below(1 << rng.below(18)) }
 
 test "a census that has listed a broken header asks for no more memory until it meets another" {
