@@ -220,9 +220,40 @@ pub fn Heap.resize(edit self, block: Block, size: Size) -> Block
 // Gives a block to `owner`, and leaves its bytes where they are. Use the result from now on, since
 // `block` is stale even if the owner is the same.
 pub fn Heap.hand_over(edit self, block: Block, owner: Owner) -> Block fails WrongHeap | BadBlock {
+  spec was = old @arena
+  spec at = block.header_start()
+  spec others = was.ledger.without(at)
+  claim (fails WrongHeap(_)) == not was.owns(block)
+  claim if fails { identical(self, old self) }
+
+  // Nothing moves, and only the block's own header is written.
+  claim if succeeds { result.header_start() == at }
+  claim identical(@arena.layout, was.layout)
+  claim header.is_same_outside(@arena.memory, was.memory, at, at + 16)
+  claim @arena.keeps_bytes(was, others)
+  claim @arena.erased == was.erased
+  claim every start: Offset { @arena.is_broken(start) == was.is_broken(start) }
+
+  // Which blocks it takes, however full the heap is, and what it makes of them.
+  claim if was.is_sound() { succeeds == was.accepts(block) }
+  claim if was.is_sound() and succeeds {
+    was.ledger.get(at) is some(before)
+      and @arena.has_added(was, others, result, before.size, owner)
+      and @arena.has_retired(block)
+      and @arena.accepts(result)
+  }
+
+  claim if succeeds { @arena.has_made(was, result) }
+  claim header.Header.read.calls.size <= 1 + old @censuses.size
+  claim never panics except [take_stamp, Total.plus]
+  claim terminates
+
   found = @arena.locate(block)
+  proof counts_a_block(was.layout, found.extent)
   @settle(found.extent)
-  @arena.hand_over(found, owner)
+  handed = @arena.hand_over(found, owner)
+  proof erases_only(was, @arena, at, at, at, was.memory.size)
+  handed
 }
 
 // Returns a block's bytes, to read or to change in place.

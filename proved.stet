@@ -1,6 +1,8 @@
 // Laws about several calls. This file is only here for its proofs, and users can't import it.
 
-import ./census { Block, Heap, Offset, Owner, Report, SizeClass, Survivor, Total, WrongHeap }
+import ./census {
+  BadBlock, Block, Heap, Offset, Owner, Report, SizeClass, Survivor, Total, WrongHeap,
+}
 import ./src/arena { contents_are_no_header }
 import ./src/ledger { Ledger, is_in_class, is_total_of, is_total_where }
 import ./src/search { Query, has_entry_at }
@@ -142,7 +144,61 @@ pub proof fn blocks_are_apart(heap: Heap, low: Offset, high: Offset) {
   }
 }
 
-// Each of the next three laws takes two heaps that differ only in their censuses, and makes the
+type Refusal = wrong_heap | bad_block(BadBlock)
+
+// A hand-over fails just when a free would, and in the same way, even if headers are forged.
+pub fn hand_over_or_free(
+  edit a: Heap,
+  edit b: Heap,
+  block: Block,
+  owner: Owner,
+) -> (Refusal?, Refusal?) {
+  claim if (old a).has_same_blocks(old b) { result.0 == result.1 }
+
+  (refusal_of_hand_over(edit a, block, owner), refusal_of_free(edit b, block))
+}
+
+fn refusal_of_hand_over(edit heap: Heap, block: Block, owner: Owner) -> Refusal? {
+  _ = heap.hand_over(block, owner) catch e {
+    return match e {
+      WrongHeap(_) => Refusal.wrong_heap
+      BadBlock(why) => Refusal.bad_block(why)
+    }
+  }
+
+  none
+}
+
+fn refusal_of_free(edit heap: Heap, block: Block) -> Refusal? {
+  heap.free(block) catch e {
+    return match e {
+      WrongHeap(_) => Refusal.wrong_heap
+      BadBlock(why) => Refusal.bad_block(why)
+    }
+  }
+
+  none
+}
+
+// The next allocation lands in the same place, or fails, whether or not a block was handed over.
+pub fn allocate_after_hand_over(
+  edit a: Heap,
+  edit b: Heap,
+  block: Block,
+  owner: Owner,
+  size: Size,
+) -> (Int?, Int?) {
+  claim if (old a).has_same_blocks(old b) { result.0 == result.1 }
+
+  _ = refusal_of_hand_over(edit a, block, owner)
+  (landing(edit a, size), landing(edit b, size))
+}
+
+fn landing(edit heap: Heap, size: Size) -> Int? {
+  some(heap.allocate(size, 0).offset()) catch _ { none }
+}
+
+// Each of the next four laws takes two heaps that differ only in their censuses, and makes the
 // same call on both. They answer alike, and still differ only in their censuses. Starting,
 // advancing or canceling a census keeps that true as well, so no run of calls can tell whether one
 // was taken.
@@ -157,6 +213,20 @@ pub fn resize_in_both(edit a: Heap, edit b: Heap, block: Block, size: Size) -> (
   claim if (old a).has_same_blocks(old b) { result.0 == result.1 and a.has_same_blocks(b) }
 
   (some(a.resize(block, size)) catch _ { none }, some(b.resize(block, size)) catch _ { none })
+}
+
+pub fn hand_over_in_both(
+  edit a: Heap,
+  edit b: Heap,
+  block: Block,
+  owner: Owner,
+) -> (Block?, Block?) {
+  claim if (old a).has_same_blocks(old b) { result.0 == result.1 and a.has_same_blocks(b) }
+
+  (
+    some(a.hand_over(block, owner)) catch _ { none },
+    some(b.hand_over(block, owner)) catch _ { none },
+  )
 }
 
 pub fn free_in_both(edit a: Heap, edit b: Heap, block: Block) -> (Bool, Bool) {

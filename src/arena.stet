@@ -306,12 +306,21 @@ pub fn Arena.resize(edit self, block: Located, plan: ResizePlan, size: Size) -> 
 // Rewrites a block's header with a new owner and the next stamp, and leaves the layout alone.
 pub fn Arena.hand_over(edit self, block: Located, owner: Owner) -> Block {
   proved require @is_located(block)
+  spec others = (old @ledger).without(block.extent.start)
+  claim result.start == block.extent.start, identical(@layout, old @layout)
+  claim is_same_outside(@memory, old @memory, result.start, result.start + header_size)
+  claim @has_added(old self, others, result, block.header.size, owner)
+  claim @has_no_new_damage(old self), @keeps_bytes(old self, others)
+  claim every at: Offset { @is_broken(at) == (old self).is_broken(at) }
+  claim @erased == old @erased, @live == old @live
+  claim never panics except [take_stamp]
 
   start = block.extent.start
   header = Header { stamp: take_stamp(edit @next_stamp), owner, size: block.header.size }
   @highest_owner = max(@highest_owner, owner)
   header.write(edit @memory, start)
-  @ledger = proof_only(@ledger.with_entry(start, header))
+  proof other_headers_are_kept(@memory, old @memory, start, start + header_size)
+  @ledger = proof_only(@ledger.without(start).with_entry(start, header))
   Block.at(@id, start, header)
 }
 
