@@ -65,8 +65,12 @@ fn main() {
 If there are more survivors than the limit, search again with the last one's `mark()` as `after`, and
 the same `before`. demo/leak_hunt.stet does that, and `stet run demo/leak_hunt.stet` runs it.
 
-A block is *made* by the `allocate` or `resize` that returned it. So a resize makes it the newest
-block, even if it doesn't move, and one that's resized after the job's end is no longer the job's.
+A block is *made* by the `allocate`, `resize` or `hand_over` that returned it. So a resize or a
+hand-over makes it the newest block, even if nothing else about it changes, and one that's resized or
+handed over after the job's end is no longer the job's.
+
+When one owner passes a block to another, say so with `packet = heap.hand_over(packet, owner: 2)`.
+Later reports then blame the owner that has it, and the last one's handle is stale.
 
 ## Calls
 
@@ -75,6 +79,7 @@ block, even if it doesn't move, and one that's resized after the job's end is no
 | `Heap.new(capacity, id)` | Makes a heap of at least 16 bytes and under 4 GiB. An id is 0 to 255, and 0 if it's left out. |
 | `allocate(size, owner)` | Returns a `Block` in the lowest gap that has room. An owner is 0 to 255. |
 | `resize(block, size)` | Returns a new `Block` that replaces the old one. It moves only if it has to. |
+| `hand_over(block, owner)` | Gives it to that owner, and returns a new `Block` that replaces the old one, even if the owner is the same. It keeps its offset, size and bytes, needs no free room, and fails just as `free` would. |
 | `free(block)` | Frees it, and merges it with any free neighbors. |
 | `bytes(block)` | Returns its bytes, to read or change in place. |
 | `memory()` | Returns all of the heap's bytes, for a driver that uses `block.offset()`. |
@@ -111,17 +116,18 @@ it away. The heap counts those whether or not a census is running. So to find an
 | `by_owner(owner)`, `by_size(class)`, `by_owner_and_size(owner, class)` | A part of that total. |
 | `oldest` | A list of the oldest, oldest first, as many as the limit allows. |
 
-Each `Survivor` in that list has its `owner`, its `size`, the `block` that `allocate` or `resize`
-returned, and the `mark()` of the moment just after it was made. One that's freed or resized while the
-search runs is still counted and listed as it was, and its `block` is then stale.
+Each `Survivor` in that list has its `owner`, its `size`, the `block` that was returned when it was
+made, and the `mark()` of the moment just after that. One that's freed, resized or handed over while
+the search runs is still counted and listed as it was, and its `block` is then stale.
 
 ## How it works
 
 Each block has a 16-byte header with its size, its owner, a checksum, and a stamp that gives its age.
 The checksum is a CRC-32C, which random bytes pass about one time in four billion.
 
-A cursor counts the blocks that are older than its census. Just before a call splits, merges or resizes
-blocks, each census reads those that it hasn't reached, and a cursor that's among them moves past them.
+A cursor counts the blocks that are older than its census. Just before a call splits, merges, resizes
+or hands over blocks, each census reads those that it hasn't reached, and a cursor that's among them
+moves past them.
 
 A mark is the stamp that the next block will take. A search looks at each header that its census
 counts, and keeps those whose stamps are between its marks.
@@ -135,6 +141,9 @@ Allocating, freeing and resizing take time that's logarithmic in the heap's size
 block moves. They read at most four headers, and each running census adds at most four more. A
 census's table takes 528 bytes of the host's memory for each owner up to the highest that's been used,
 and is made when it starts. After that, a census asks for memory only to list a broken header.
+
+A hand-over takes the same time whatever the size of the heap or the block. It reads one header, and
+each running census adds at most one more.
 
 A search reads just the headers that a census would. When it starts, it takes a second table, and 24
 bytes for each entry that its limit allows. It keeps its list in order as it goes, so finishing takes
@@ -158,28 +167,31 @@ run time. All that's said here of a census is proved of a search too.
 
 These hold whatever is written to the heap's memory:
 
-- **No two live blocks share a byte,** and each is inside the heap. An `allocate`, `resize` or `free`
-  changes no byte of any other live block, and nor does a write through `bytes`.
+- **No two live blocks share a byte,** and each is inside the heap. An `allocate`, `resize`,
+  `hand_over` or `free` changes no byte of any other live block, and nor does a write through `bytes`.
 - **A block goes in the lowest gap that has room,** and `OutOfMemory` means that none has. A resized
   block moves only if it doesn't fit where it is. An `allocate`, `resize` or `free` that fails
   changes nothing.
+- **A hand-over changes no byte outside the block's own header.** It moves no block or gap, erases no
+  broken header, and doesn't change where the next allocation lands. It fails just when a `free` would,
+  with the same failure, and then changes nothing.
 - **A heap never acts on a block, cursor or mark from a heap with a different id.** The call fails
   with `WrongHeap` and changes nothing. A heap's own never get that failure. Otherwise `start_search`
   fails just when its marks are out of order, and changes nothing then either.
-- Taking a mark reads no header and asks for no memory. Each `allocate` or `resize` that succeeds makes
-  the mark later, and no other call changes it.
+- Taking a mark reads no header and asks for no memory. Each `allocate`, `resize` or `hand_over` that
+  succeeds makes the mark later, and no other call changes it.
 - **No cursor is ever left inside a block,** live or free. It's always where a live block starts or
   ends, or at an end of the heap.
 - **A census changes neither where an allocation lands nor what's counted as erased.** Starting,
   advancing or canceling one changes nothing else in the heap. Two heaps that differ only in their
-  censuses return the same block from `allocate` or `resize`, both accept or both refuse a `free`, and
-  still differ only in that way.
+  censuses return the same block from `allocate`, `resize` or `hand_over`, both accept or both refuse a
+  `free`, and still differ only in that way.
 - **No call makes a broken header vanish without counting it,** and nothing else is counted. A report's
   `erased_count` and `last_erased` are those of the moment that its census started.
 - `advance` reads no more headers than its budget. With a budget of one or more, it moves the cursor
   forward or finishes the census. No call moves a cursor back, or ends another's census.
-- An `allocate` reads at most one header, a `free` three and a `resize` four. Each running census adds
-  at most as many again.
+- An `allocate` or a `hand_over` reads at most one header, a `free` three and a `resize` four. Each
+  running census adds at most as many again.
 - **A census lists each header that was broken at its start exactly once,** even if it's erased
   meanwhile, unless a write through `memory()` repairs it. It lists a header again only if that was
   rewritten and has broken again.
@@ -188,9 +200,9 @@ These hold whatever is written to the heap's memory:
 - `memory` lends all of the heap.
 - A header reads back as it was written. It always fails its checksum if one, two or three of its bits
   flip, or if the damage is all within one of its four 32-bit words.
-- `new`, `allocate`, `resize`, `free` and `advance` always end. They, `bytes` and `memory` don't panic,
-  unless the stamps or the host's memory run out, or a total or a count overflows 64 bits. Those are
-  checked at run time.
+- `new`, `allocate`, `resize`, `hand_over`, `free` and `advance` always end. They, `bytes` and `memory`
+  don't panic, unless the stamps or the host's memory run out, or a total or a count overflows 64 bits.
+  Those are checked at run time.
 
 These hold so long as no header has been *forged,* which means changed through `memory()` into another
 that passes every check. Writing back an old copy of a header can do that by accident. Any number of
@@ -206,8 +218,9 @@ headers may be broken.
 - If a search lists no broken header, then among the same live blocks, one from its last entry's mark
   looks for just the survivors that weren't listed.
 - A resize keeps the block's owner, and as many of its bytes as fit.
+- A hand-over gives the block the owner that was asked for and keeps its size, however full the heap is.
 - A `Block` from this heap is accepted just when it's live and its header isn't broken. Once it's been
-  freed or resized, it's refused for good.
+  freed, resized or handed over, it's refused for good.
 - A census's table never grows after it starts, and nor does a search's second one.
 
 A project that imports the package proves part of this again at its first release, which takes about
@@ -218,7 +231,10 @@ two minutes of processor time.
 - A running census or search asks for memory only to list a broken header, and counting erased ones
   asks for none. A search needs no more for a fuller heap with the same highest owner. Tests count the
   bytes that calls ask for, in heaps of up to a million blocks.
-- A block that a search reports as broken isn't among its survivors too.
+- A block that a search reports as broken isn't among its survivors too, unless it was resized or
+  handed over first.
+- A hand-over copies none of the block's bytes, and asks for no memory. A script hands over a block of
+  nearly 4 GiB a million times.
 - A header fails its checksum if four, five or six of its bits flip, or any run of them is inverted.
 - Which of `:stale` and `:broken_header` a caller gets, and the failures' messages.
 - `start_census`, `start_search`, `cancel_census`, `position` and the calls that read a report don't
@@ -228,4 +244,4 @@ The tests also compare the heap with a plain list of blocks, through random call
 and searches, and flipped bits, and try each of a stamp's 56 bits. Scripts run a heap of the largest
 size and one that has used 2^24 stamps, and check that an importer can compare marks and blocks.
 
-Nothing checks that calls take logarithmic time.
+Nothing checks that calls take logarithmic time, or that a hand-over's doesn't grow with the heap.
