@@ -165,6 +165,9 @@ The main claims are in census.stet, proved.stet and src/header_proofs.stet. They
 a ledger of its live blocks (src/ledger.stet), which exists only in the proofs and costs nothing at
 run time. All that's said here of a census is proved of a search too.
 
+A header is *broken* if it fails its checksum, or disagrees with the bitmaps. Only headers are checked,
+so nothing notices a stray write to a block's bytes, or to the up to 15 bytes of padding after them.
+
 These hold whatever is written to the heap's memory:
 
 - **No two live blocks share a byte,** and each is inside the heap. An `allocate`, `resize`,
@@ -176,37 +179,40 @@ These hold whatever is written to the heap's memory:
   broken header, and doesn't change where the next allocation lands. It fails just when a `free` would,
   with the same failure, and then changes nothing.
 - **A heap never acts on a block, cursor or mark from a heap with a different id.** The call fails
-  with `WrongHeap` and changes nothing. A heap's own never get that failure. Otherwise `start_search`
-  fails just when its marks are out of order, and changes nothing then either.
+  with `WrongHeap` and changes nothing. A heap's own never get that failure. Heaps that are given no id
+  all have id 0, so this doesn't keep them apart.
+- Given the heap's own marks, `start_search` fails just when they're out of order, and then changes
+  nothing.
 - Taking a mark reads no header and asks for no memory. Each `allocate`, `resize` or `hand_over` that
   succeeds makes the mark later, and no other call changes it.
 - **No cursor is ever left inside a block,** live or free. It's always where a live block starts or
   ends, or at an end of the heap.
 - **A census changes neither where an allocation lands nor what's counted as erased.** Starting,
-  advancing or canceling one changes nothing else in the heap. Two heaps that differ only in their
-  censuses return the same block from `allocate`, `resize` or `hand_over`, both accept or both refuse a
-  `free`, and still differ only in that way.
-- **No call makes a broken header vanish without counting it,** and nothing else is counted. A report's
-  `erased_count` and `last_erased` are those of the moment that its census started.
+  advancing or canceling one changes nothing else in the heap. An `allocate`, `resize`, `hand_over` or
+  `free` does the same to the blocks whether or not any census is running.
+- **Each broken header that a call erases is counted,** and nothing else is. A report's `erased_count`
+  and `last_erased` are those of the moment that its census started.
 - `advance` reads no more headers than its budget. With a budget of one or more, it moves the cursor
   forward or finishes the census. No call moves a cursor back, or ends another's census.
 - An `allocate` or a `hand_over` reads at most one header, a `free` three and a `resize` four. Each
   running census adds at most as many again.
-- **A census lists each header that was broken at its start exactly once,** even if it's erased
-  meanwhile, unless a write through `memory()` repairs it. It lists a header again only if that was
-  rewritten and has broken again.
+- **A census lists each header that was broken at its start,** even if it's erased meanwhile, unless a
+  write through `memory()` repairs it. It lists it just once, unless it's rewritten and breaks again.
+  A header that breaks after the start may be left for the next census.
 - Each header that a census reads is listed if it's broken, with its true span, and no other is. The
   heap never breaks a header, and nor does a write through `bytes`.
 - `memory` lends all of the heap.
 - A header reads back as it was written. It always fails its checksum if one, two or three of its bits
   flip, or if the damage is all within one of its four 32-bit words.
-- `new`, `allocate`, `resize`, `hand_over`, `free` and `advance` always end. They, `bytes` and `memory`
-  don't panic, unless the stamps or the host's memory run out, or a total or a count overflows 64 bits.
-  Those are checked at run time.
+- `new`, `allocate`, `resize`, `hand_over`, `free` and `advance` always end.
+- Those calls, `bytes` and `memory` don't panic if their arguments are in range, unless the stamps or
+  the host's memory run out, or a total or a count overflows 64 bits. **An argument that's out of range
+  does panic,** such as a negative size or budget, or a capacity under 16.
 
-These hold so long as no header has been *forged,* which means changed through `memory()` into another
-that passes every check. Writing back an old copy of a header can do that by accident. Any number of
-headers may be broken.
+The rules below hold however many headers are broken, so long as none has ever been *forged.* That means
+changed through `memory()` into another that passes every check. It can happen by accident, if you write
+back an old copy of a header, such as one from before a hand-over, or copy one from the same offset of
+another heap. A forged header isn't reported. It can make a stale `Block` work again, and totals wrong.
 
 - **A census counts each block that was live at its start exactly once,** with the owner and size that
   it had then, unless it lists that block's header as broken. It counts nothing else. A report that
@@ -215,8 +221,9 @@ headers may be broken.
   counts nothing else. **It lists just the oldest that it counted, in order,** as many as the limit
   allows, with the owner and size that each had at the start. A plain census has no survivors.
 - **A listed handle never names another block.** It's the `Block` that the survivor had at the start.
-- If a search lists no broken header, then among the same live blocks, one from its last entry's mark
-  looks for just the survivors that weren't listed.
+- The next page of a search skips no survivor and repeats none. That's proved if the search listed no
+  broken header, the live blocks haven't changed, and the only new argument is the last entry's `mark()`
+  as `after`.
 - A resize keeps the block's owner, and as many of its bytes as fit.
 - A hand-over gives the block the owner that was asked for and keeps its size, however full the heap is.
 - A `Block` from this heap is accepted just when it's live and its header isn't broken. Once it's been
@@ -231,17 +238,18 @@ two minutes of processor time.
 - A running census or search asks for memory only to list a broken header, and counting erased ones
   asks for none. A search needs no more for a fuller heap with the same highest owner. Tests count the
   bytes that calls ask for, in heaps of up to a million blocks.
-- A block that a search reports as broken isn't among its survivors too, unless it was resized or
-  handed over first.
+- A block that a search reports as broken isn't among its survivors too. But if a survivor is freed,
+  resized or handed over meanwhile, the new header in its place may break and be listed.
 - A hand-over copies none of the block's bytes, and asks for no memory. A script hands over a block of
   nearly 4 GiB a million times.
 - A header fails its checksum if four, five or six of its bits flip, or any run of them is inverted.
 - Which of `:stale` and `:broken_header` a caller gets, and the failures' messages.
 - `start_census`, `start_search`, `cancel_census`, `position` and the calls that read a report don't
-  panic. Their indexes and sums are proved safe or checked at run time.
+  panic if their arguments are in range. Their indexes and sums are proved safe or checked at run time.
 
 The tests also compare the heap with a plain list of blocks, through random calls, overlapping censuses
 and searches, and flipped bits, and try each of a stamp's 56 bits. Scripts run a heap of the largest
 size and one that has used 2^24 stamps, and check that an importer can compare marks and blocks.
 
-Nothing checks that calls take logarithmic time, or that a hand-over's doesn't grow with the heap.
+The proofs limit how many headers a call reads, and not how long it takes. Nothing checks that calls take
+logarithmic time, or that a hand-over's time doesn't grow with the heap.
