@@ -30,6 +30,9 @@ None.
 17. A hand-over needs no free room in the heap, and copies none of the block's bytes.
 18. A hand-over rewrites only the block's own header. It fails just as a free would, and then changes
     nothing.
+19. Canceling every census changes no block, mark or count of erased headers, and a canceled cursor
+    never names a later census.
+20. Counting the censuses changes nothing. Neither that nor canceling them all reads a header or fails.
 
 Rules 1, 7, 11 and 12 assume that no header is *forged,* which means changed into another that passes
 every check. So do rule 5, for the bytes that a resize moves, and rules 8 and 14, for memory. A forged

@@ -89,6 +89,8 @@ Later reports then blame the owner that has it, and the last one's handle is sta
 | `advance(cursor, budget)` | Reads at most `budget` headers, and returns the `Report` if that finishes it. |
 | `position(cursor)` | Returns the offset that the census has reached. |
 | `cancel_census(cursor)` | Drops a census. |
+| `census_count()` | Returns how many censuses are running, counting searches. |
+| `cancel_all_censuses()` | Drops every census and search, even one whose cursor is lost, gives back their tables, and returns how many there were. |
 
 A call fails with `OutOfMemory` if no gap is large enough, `BadBlock` if the block is `:stale` or has
 a `:broken_header`, `CensusEnded` if the census is over, and `MarksOutOfOrder` if `after` is later than
@@ -193,7 +195,12 @@ These hold whatever is written to the heap's memory:
 - **Each broken header that a call erases is counted,** and nothing else is. A report's `erased_count`
   and `last_erased` are those of the moment that its census started.
 - `advance` reads no more headers than its budget. With a budget of one or more, it moves the cursor
-  forward or finishes the census. No call moves a cursor back, or ends another's census.
+  forward or finishes the census. No call moves a cursor back, and only `cancel_all_censuses` ends a
+  census without its cursor.
+- `census_count` goes up by one when a census starts, and down by one when it finishes or is canceled.
+  `cancel_all_censuses` returns that count, leaves none running, and changes nothing else in the heap.
+  Neither reads a header, asks for memory or panics.
+- **A cursor whose census has finished or been canceled never names another** of that heap's.
 - An `allocate` or a `hand_over` reads at most one header, a `free` three and a `resize` four. Each
   running census adds at most as many again.
 - **A census lists each header that was broken at its start,** even if it's erased meanwhile, unless a

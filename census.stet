@@ -75,9 +75,27 @@ pub unique type Heap {
   }
   // A census goes on until it's finished or canceled, and never goes back. No call makes it miss a
   // broken header, or list one twice.
-  claim every pub method except [bytes, memory, advance, cancel_census] {
+  claim every pub method except [bytes, memory, advance, cancel_census, cancel_all_censuses] {
     every cursor: Cursor { @keeps_census(old self, cursor) }
   }
+  // A cursor whose census has finished or been canceled never names another.
+  claim every pub method except [bytes, memory] {
+    every cursor: Cursor {
+      if (old self).has_issued(cursor) {
+        @has_issued(cursor) and if (old self).walk_of(cursor) is none { @walk_of(cursor) is none }
+      }
+    }
+  }
+  // Only starting or ending a census changes how many are running.
+  claim every pub method except [
+    bytes,
+    memory,
+    start_census,
+    start_search,
+    advance,
+    cancel_census,
+    cancel_all_censuses,
+  ] { @census_count() == (old self).census_count() }
   // No call damages a header, or changes the heap's size or id.
   claim every pub method except [bytes, memory] {
     @arena.has_no_new_damage(old @arena)
@@ -102,7 +120,7 @@ pub unique type Heap {
 pub fn Heap.new(capacity: Capacity, id: HeapId = 0) -> Heap {
   claim result.arena.id == id, result.arena.erased == Erasures {}
   claim result.arena.ledger.is_empty(), result.arena.memory.size == capacity / 16 * 16
-  claim result.is_accurate(), result.is_undamaged()
+  claim result.is_accurate(), result.is_undamaged(), result.census_count() == 0
   claim never panics
   claim terminates
 
@@ -338,6 +356,9 @@ pub fn Heap.advance(edit self, cursor: Cursor, budget: Size) -> Report?
   claim if succeeds { Walk.advance called }
   claim fails == ((old self).walk_of(cursor) is none)
   claim every other: Cursor { other == cursor or @keeps_census(old self, other) }
+  claim if succeeds {
+    @census_count() == (old self).census_count() - Int(result is not none)
+  }
 
   // It either finishes with a true report, or gets nearer to the end of the heap.
   claim if succeeds and (old self).walk_of(cursor) is some(was) {
@@ -368,8 +389,35 @@ pub fn Heap.cancel_census(edit self, cursor: Cursor) fails WrongHeap | CensusEnd
   claim if fails { identical(self, old self) }
   claim @has_same_blocks(old self), @walk_of(cursor) is none
   claim every other: Cursor { other == cursor or @keeps_census(old self, other) }
+  claim if succeeds { @census_count() == (old self).census_count() - 1 }
 
   _ = @censuses.swap_remove(@index_of(cursor))
+}
+
+// Returns how many censuses are running, counting searches.
+pub fn Heap.census_count(self) -> Size {
+  claim if result == 0 {
+    every cursor: Cursor { @walk_of(cursor) is none }
+  }
+
+  claim header.Header.read never called
+  claim never allocates
+  claim never panics
+
+  @censuses.size
+}
+
+// Cancels every census and search, even one whose cursor is lost, and returns how many there were.
+pub fn Heap.cancel_all_censuses(edit self) -> Size {
+  claim result == (old self).census_count(), @census_count() == 0
+  claim @has_same_blocks(old self)
+  claim header.Header.read never called
+  claim never allocates
+  claim never panics
+
+  count = @censuses.size
+  @censuses = []
+  count
 }
 
 // Returns where a census has got to: the offset of a header, or the end of the heap.
@@ -420,6 +468,11 @@ pub spec fn Heap.has_same_blocks(self, other: Heap) -> Bool { identical(@arena, 
 // Whether `cursor` came from a heap with this one's id.
 spec fn Heap.owns(self, cursor: Cursor) -> Bool { cursor.heap_id == @arena.id }
 
+// Whether `cursor` names one of this heap's censuses, or once did.
+spec fn Heap.has_issued(self, cursor: Cursor) -> Bool {
+  @owns(cursor) and cursor.number < @censuses_started
+}
+
 spec fn Heap.walk_of(self, cursor: Cursor) -> Walk? {
   if not @owns(cursor) { return none }
   index = try @censuses.find_where(census => census.number == cursor.number)
@@ -431,7 +484,8 @@ spec fn Heap.walk_of(self, cursor: Cursor) -> Walk? {
 spec fn Heap.has_just_started(self, earlier: Heap, cursor: Cursor, query: Query?) -> Bool {
   @has_same_blocks(earlier)
     and earlier.walk_of(cursor) is none
-    and @owns(cursor)
+    and @has_issued(cursor)
+    and @census_count() == earlier.census_count() + 1
     and @walk_of(cursor) is some(walk)
     and identical(walk.live_at_start, @arena.ledger)
     and walk.query() == query

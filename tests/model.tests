@@ -16,6 +16,7 @@ type Step =
   | start_search(Picks)
   | advance(u8, u8)
   | cancel(u8)
+  | cancel_all
   | flip_bit(u8, u8)
 
 // `after` and `before` each pick a mark that was taken, and the next two a live block to be like.
@@ -47,6 +48,7 @@ type Pair {
   plain: PlainHeap,
   held: List<Held> = [],
   running: List<Running> = [],
+  ended: List<Cursor> = [],
   damage: List<Damage> = [],
   erased: List<BrokenHeader> = [],
   made: Int = 0,
@@ -68,9 +70,8 @@ fn Pair.take_step(edit self, step: Step) {
     :take_mark => @take_mark()
     :start_search(picks) => @start_search(picks)
     :advance(pick, budget) => if @running.size > 0 { @advance(Int(pick) % @running.size, budget) }
-    :cancel(pick) => if @running.size > 0 {
-      @heap.cancel_census(@running.remove(Int(pick) % @running.size).cursor)
-    }
+    :cancel(pick) => if @running.size > 0 { @cancel(Int(pick) % @running.size) }
+    :cancel_all => @cancel_all()
     :flip_bit(pick, bit) => @flip_bit(pick, Int(bit) % 128)
   }
 
@@ -84,7 +85,9 @@ fn Pair.take_step(edit self, step: Step) {
   @damage.retain(damage => not erased.has(damage))
   @erased += erased.map(damage => damage.header).sorted_by(header => header.at)
 
+  expect @heap.census_count() == @running.size
   for running in @running { expect boundaries.has(@heap.position(running.cursor)) }
+  for cursor in @ended { expect @heap.position(cursor) fails census.CensusEnded {} }
   for held in @held { expect @heap.bytes(held.block) == held.contents }
 }
 
@@ -195,9 +198,24 @@ fn Pair.advance(edit self, index: Size, budget: Size) {
   ahead = @plain.boundaries().filter(at => at >= from)
   if @heap.advance(cursor, budget) is some(report) {
     expect_report(report, @running.remove(index))
+    @ended.push(cursor)
   } else {
     expect @heap.position(cursor) == ahead[budget]
   }
+}
+
+fn Pair.cancel(edit self, index: Size) {
+  cursor = @running.remove(index).cursor
+  @heap.cancel_census(cursor)
+  @ended.push(cursor)
+}
+
+fn Pair.cancel_all(edit self) {
+  memory = copy @heap.memory()
+  mark = @heap.mark()
+  expect @heap.cancel_all_censuses() == @running.size
+  expect @heap.memory() == memory and @heap.mark() == mark
+  while @running.pop() is some(running) { @ended.push(running.cursor) }
 }
 
 // A live block that's damaged stays in the plain heap, but no later step picks it.
@@ -311,7 +329,7 @@ fn random_owner(edit rng: random.Rng) -> u8 {
 fn random_step(edit rng: random.Rng) -> Step {
   pick = u8(rng.below(256))
   size = u16(rng.below(if rng.chance(0.9) { 80 } else { 2500 }))
-  match rng.below(132) {
+  match rng.below(133) {
     0..=34 => :allocate(size, random_owner(edit rng))
     35..=57 => :free(pick)
     58..=75 => :resize(pick, size)
@@ -326,6 +344,7 @@ fn random_step(edit rng: random.Rng) -> Step {
       class: random_pick(edit rng, 0.3),
     })
     88..=99 => :hand_over(pick, random_owner(edit rng))
+    100 if rng.chance(0.25) => :cancel_all
     else => :advance(pick, u8(rng.below(5)))
   }
 }
