@@ -6,20 +6,23 @@ what was live when the walk began. It's for a controller that can't pause to tak
 Add it to a Stet project with `stet add PATH/TO/THIS/FOLDER local/census`, and then:
 
 ```stet
-import local/census { Heap }
+import local/census { Heap, Report }
 
 fn main() {
   var heap = Heap.new(64 * 1024)
   var packet = heap.allocate(100, owner: 1)
   heap.bytes(packet).fill(0)
 
+  report = take_census(edit heap, (edit busy) => { packet = busy.resize(packet, 300) })
+  Console.print("owner 1 had {report.by_owner(1).bytes} bytes")  // owner 1 had 100 bytes
+}
+
+// The program carries on with its work, and the census gets one header a turn.
+fn take_census<E>(edit heap: Heap, work: fn(edit Heap) fails E) -> Report {
   cursor = heap.start_census()
   loop {
-    // The program carries on, and the census gets one header a turn.
-    packet = heap.resize(packet, 300)
-    report = heap.advance(cursor, budget: 1) else continue
-    Console.print("owner 1 had {report.by_owner(1).bytes} bytes")  // owner 1 had 100 bytes
-    return
+    work(edit heap)
+    if heap.advance(cursor, budget: 1) is some(report) { return report }
   }
 }
 ```
@@ -33,7 +36,7 @@ Mark the start and the end of a job, let the program run on, and then search for
 are left. Those are its *survivors.*
 
 ```stet
-import local/census { Heap }
+import local/census { Block, Cursor, Heap }
 
 fn main() {
   var heap = Heap.new(64 * 1024)
@@ -46,6 +49,10 @@ fn main() {
   heap.free(scratch)
 
   cursor = heap.start_search(limit: 10, after: start, before: end)
+  hunt(edit heap, cursor, edit packet)
+}
+
+fn hunt(edit heap: Heap, cursor: Cursor, edit packet: Block) {
   loop {
     // The program carries on, and the search gets one header a turn.
     packet = heap.resize(packet, 300)

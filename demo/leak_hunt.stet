@@ -20,24 +20,28 @@ fn Controller.search(edit self, after: Mark, before: Mark) -> Report {
   }
 }
 
+fn Controller.hunt(edit self, start: Mark, end: Mark) {
+  var after = start
+  loop {
+    report = @search(after, end)
+    found = report.survivors() else panic("it was a search")
+    Console.print("{found.total().blocks} left, of {report.live.blocks} live")
+    for leak in found.oldest {
+      Console.print("  {leak.size} bytes at {leak.block.offset()}, of owner {leak.owner}")
+      @heap.free(leak.block)
+    }
+
+    after = found.oldest.last()?.mark() else return
+  }
+}
+
 fn main() {
   var controller = Controller { heap: Heap.new(64 * 1024) }
-  var start = controller.heap.mark()
+  start = controller.heap.mark()
   for tick in 1..=100 { controller.tick(is_leaky: tick % 30 == 0) }
   end = controller.heap.mark()
 
   // The job's last packets are still in use, so let them drain.
   for _ in 0..20 { controller.tick() }
-
-  loop {
-    report = controller.search(start, end)
-    found = report.survivors() else panic("it was a search")
-    Console.print("{found.total().blocks} left, of {report.live.blocks} live")
-    for leak in found.oldest {
-      Console.print("  {leak.size} bytes at {leak.block.offset()}, of owner {leak.owner}")
-      controller.heap.free(leak.block)
-    }
-
-    start = found.oldest.last()?.mark() else return
-  }
+  controller.hunt(start, end)
 }

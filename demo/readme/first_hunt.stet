@@ -1,0 +1,31 @@
+import census { Block, Cursor, Heap }
+
+fn main() {
+  var heap = Heap.new(64 * 1024)
+  var packet = heap.allocate(100, owner: 1)
+
+  start = heap.mark()
+  scratch = heap.allocate(50, owner: 2)
+  _ = heap.allocate(30, owner: 2)  // This one leaks.
+  end = heap.mark()
+  heap.free(scratch)
+
+  cursor = heap.start_search(limit: 10, after: start, before: end)
+  hunt(edit heap, cursor, edit packet)
+}
+
+fn hunt(edit heap: Heap, cursor: Cursor, edit packet: Block) {
+  loop {
+    // The program carries on, and the search gets one header a turn.
+    packet = heap.resize(packet, 300)
+    report = heap.advance(cursor, budget: 1) else continue
+    found = report.survivors() else panic("it was a search")
+    Console.print("blocks left: {found.total().blocks}")  // blocks left: 1
+    for leak in found.oldest {
+      Console.print("owner {leak.owner} leaked {leak.size} bytes")  // owner 2 leaked 30 bytes
+      heap.free(leak.block)
+    }
+
+    return
+  }
+}
