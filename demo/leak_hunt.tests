@@ -1,3 +1,4 @@
+import census
 import system { FakeLog, FakeStdout }
 
 test "the hunt finds the three packets that leaked, in two pages" {
@@ -13,4 +14,19 @@ test "the hunt finds the three packets that leaked, in two pages" {
     0 left, of 20 live
 
     """
+}
+
+test "whichever tick runs out of room, the hunt ends just its own search" {
+  var controller = Controller { heap: Heap.new(512 + 64 * each(0..50)) }
+  start = controller.heap.mark()
+  for _ in 0..3 { _ = controller.heap.allocate(0, radio) }
+  end = controller.heap.mark()
+  for _ in 0..20 { _ = controller.heap.allocate(0, radio) }
+  other = controller.heap.start_census()
+  with Console = FakeStdout.new() {
+    controller.hunt(start, end) catch census.OutOfMemory {}
+  }
+
+  expect controller.heap.census_count() == 1
+  controller.heap.cancel_census(other)
 }

@@ -1,3 +1,4 @@
+import census
 import system { FakeLog, FakeStdout }
 
 test "each census shows the heap as it was at the start, and the second finds the overrun" {
@@ -23,4 +24,15 @@ test "each census shows the heap as it was at the start, and the second finds th
       unreadable: 24 bytes
 
     """
+}
+
+test "whichever tick runs out of room, the controller ends just its own census" {
+  var heap = Heap.new(512 + 64 * each(0..40))
+  for _ in 0..10 { _ = heap.allocate(0, Part.sensors.owner) }
+  log = heap.allocate(0, Part.log.owner)
+  other = heap.start_census()
+  var controller = Controller { heap, packets: Deque(), log }
+  _ = controller.take_census() catch census.OutOfMemory {}
+  expect controller.heap.census_count() == 1
+  controller.heap.cancel_census(other)
 }

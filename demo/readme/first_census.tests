@@ -18,3 +18,33 @@ test "no census is left running after 1,000 allocations that fail" {
 
   expect heap.census_count() == 0
 }
+
+type Jammed {}
+
+test "whichever turn fails, the loop ends just its own census, and passes the failure on" (
+  blocks: u8,
+  good_turns: u8,
+) {
+  var heap = Heap.new(64 * 1024), turns = 0
+  for _ in 0..blocks { _ = heap.allocate(10, 1) }
+  other = heap.start_census()
+  counted = some(
+    take_census(edit heap, _ => {
+      if turns == good_turns { fail Jammed {} }
+      turns += 1
+    }).live.blocks
+  ) catch Jammed {
+    none
+  }
+
+  expect counted == if good_turns > blocks { some(Int(blocks)) } else { none }
+  expect heap.census_count() == 1 and heap.position(other) == 0
+}
+
+test "the work's failure is passed on even if the work has canceled the census" {
+  var heap = Heap.new(1024)
+  expect take_census(edit heap, (edit busy) => {
+    _ = busy.cancel_all_censuses()
+    fail Jammed {}
+  }) fails Jammed {}
+}
