@@ -21,11 +21,21 @@ fn main() {
 fn take_census<E>(edit heap: Heap, work: fn(edit Heap) fails E) -> Report {
   cursor = heap.start_census()
   loop {
-    work(edit heap)
+    work(edit heap) catch e {
+      // A census that's left running slows the heap. This only fails if it has already ended.
+      heap.cancel_census(cursor) catch _ {}
+      fail e
+    }
+
     if heap.advance(cursor, budget: 1) is some(report) { return report }
   }
 }
 ```
+
+A census runs until it's finished or canceled, even if its cursor is lost. Until then it keeps its table,
+and slows every call that changes a block. So cancel it when a call in your loop fails, as this loop
+does. If cursors have been lost, `census_count()` shows it, and `cancel_all_censuses()` ends them, along
+with every other census.
 
 demo/main.stet is a longer example, which also finds a buffer overrun. Build it with
 `stet build demo/main.stet -o tmp/demo`, and run `tmp/demo`.
@@ -55,7 +65,11 @@ fn main() {
 fn hunt(edit heap: Heap, cursor: Cursor, edit packet: Block) {
   loop {
     // The program carries on, and the search gets one header a turn.
-    packet = heap.resize(packet, 300)
+    packet = heap.resize(packet, 300) catch e {
+      heap.cancel_census(cursor)
+      fail e
+    }
+
     report = heap.advance(cursor, budget: 1) else continue
     found = report.survivors() else panic("it was a search")
     Console.print("blocks left: {found.total().blocks}")  // blocks left: 1

@@ -15,7 +15,11 @@ fn Controller.tick(edit self, is_leaky: Bool = false) {
 fn Controller.search(edit self, after: Mark, before: Mark) -> Report {
   cursor = @heap.start_search(limit: 2, after, before)
   loop {
-    @tick()
+    @tick() catch e {
+      @heap.cancel_census(cursor)
+      fail e
+    }
+
     if @heap.advance(cursor, budget: 8) is some(report) { return report }
   }
 }

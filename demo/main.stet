@@ -20,7 +20,11 @@ fn Controller.tick(edit self) {
 fn Controller.take_census(edit self) -> Report {
   cursor = @heap.start_census()
   loop {
-    @tick()
+    @tick() catch e {
+      @heap.cancel_census(cursor)
+      fail e
+    }
+
     if @heap.advance(cursor, budget: 2) is some(report) { return report }
   }
 }

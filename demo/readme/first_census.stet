@@ -13,7 +13,12 @@ fn main() {
 fn take_census<E>(edit heap: Heap, work: fn(edit Heap) fails E) -> Report {
   cursor = heap.start_census()
   loop {
-    work(edit heap)
+    work(edit heap) catch e {
+      // A census that's left running slows the heap. This only fails if it has already ended.
+      heap.cancel_census(cursor) catch _ {}
+      fail e
+    }
+
     if heap.advance(cursor, budget: 1) is some(report) { return report }
   }
 }

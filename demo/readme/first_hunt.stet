@@ -17,7 +17,11 @@ fn main() {
 fn hunt(edit heap: Heap, cursor: Cursor, edit packet: Block) {
   loop {
     // The program carries on, and the search gets one header a turn.
-    packet = heap.resize(packet, 300)
+    packet = heap.resize(packet, 300) catch e {
+      heap.cancel_census(cursor)
+      fail e
+    }
+
     report = heap.advance(cursor, budget: 1) else continue
     found = report.survivors() else panic("it was a search")
     Console.print("blocks left: {found.total().blocks}")  // blocks left: 1
