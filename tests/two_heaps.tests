@@ -1,5 +1,5 @@
-import census { Heap, Total, WrongHeap }
-import ./helpers { finish }
+import census { BrokenHeader, Heap, Total, WrongHeap }
+import ./helpers { finish, take_census }
 
 test "a heap refuses another's block and cursor, though they're in the same place as its own" {
   var a = Heap.new(1024, id: 1), b = Heap.new(1024, id: 2)
@@ -49,4 +49,51 @@ test "an id that's left out is 0, and heaps with the same id can't be told apart
   _ = c.allocate(40, 0)
   expect b.bytes(block).size == 40
   expect c.bytes(block) fails WrongHeap {}
+}
+
+test "a live header that an overrun copies from another heap is broken" {
+  var a = Heap.new(1024, id: 1), b = Heap.new(1024, id: 2)
+  for size in [32, 100] { _ = a.allocate(size, 1) }
+  _ = b.allocate(32, 2)
+  overrun = b.allocate(110, 2)
+  b.memory()[16..64].copy_from(a.memory()[16..64])
+
+  report = take_census(edit b)
+  expect report.broken_headers == [BrokenHeader { at: 48, span: 128, is_free: false }]
+  expect report.by_owner(2) == Total { blocks: 1, bytes: 32 } and report.by_owner(1) == Total {}
+  expect report.unreadable() == Total { blocks: 1, bytes: 110 }
+  expect b.bytes(overrun) fails :broken_header
+  expect b.free(overrun) fails :broken_header
+  expect "{census.BadBlock.broken_header}" == "the block's header is broken"
+}
+
+test "a free header from another heap is broken and then erased, unless the ids are the same" {
+  id = each(1, 2)
+  var heap = Heap.new(1024, id: 2)
+  heap.memory().copy_from(Heap.new(1024, id).memory())
+  broken: List<BrokenHeader> = if id == 2 {
+    []
+  } else {
+    [BrokenHeader { at: 0, span: 1024, is_free: true }]
+  }
+
+  first = take_census(edit heap)
+  expect first.broken_headers == broken and first.erased_count == 0
+  expect heap.allocate(8, 0).offset() == 16
+  second = take_census(edit heap)
+  expect second.broken_headers.is_empty() and second.erased_count == broken.size
+}
+
+fn full_of_empty_blocks(id: census.HeapId) -> Heap {
+  var heap = Heap.new(1024, id)
+  for _ in 0..64 { _ = heap.allocate(0, 0) }
+  heap
+}
+
+test "no other id makes up for a header's being at another offset" {
+  first = full_of_empty_blocks(0)
+  var heap = full_of_empty_blocks(each(1..=255))
+  for at in 0..1024 by 16 { heap.memory()[at..at + 16].copy_from(first.memory()[..16]) }
+  report = take_census(edit heap)
+  expect report.broken_headers.size == 64 and report.unreadable().blocks == 64
 }
