@@ -57,6 +57,15 @@ pub fn write_anywhere(edit heap: Heap, contents: [u8]) {
   heap.memory().copy_from(contents)
 }
 
+// Heaps with different ids never believe the same header at the same offset, live or free. A heap
+// believes each header that it writes, so a copy of one is broken in any heap with another id.
+pub proof fn headers_keep_to_their_heap(writer: Heap, reader: Heap, at: Offset) {
+  require writer.arena.id != reader.arena.id, writer.arena.believed(at) is not none
+  require at + 16 <= writer.arena.memory.size, at + 16 <= reader.arena.memory.size
+  require reader.arena.memory[at..at + 16] == writer.arena.memory[at..at + 16]
+  claim reader.arena.believed(at) is none
+}
+
 // If it lists no broken header, a finished census has the exact totals of what was live at its
 // start.
 pub proof fn totals_are_exact(report: Report, live: Ledger, owner: Owner, class: SizeClass) {

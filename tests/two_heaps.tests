@@ -97,3 +97,25 @@ test "no other id makes up for a header's being at another offset" {
   report = take_census(edit heap)
   expect report.broken_headers.size == 64 and report.unreadable().blocks == 64
 }
+
+// Frees each block whose size is odd, so that there are free headers among the live ones.
+fn laid_out(id: census.HeapId, sizes: [u8]) -> Heap {
+  var heap = Heap.new(4096, id)
+  blocks = sizes.filter_map(size => some(heap.allocate(size, 1)) catch _ { none })
+  for block in blocks {
+    if heap.bytes(block).size % 2 == 1 { heap.free(block) }
+  }
+
+  heap
+}
+
+test "a twin's headers are all broken, just if its id is different" (
+  id: census.HeapId,
+  twin_id: census.HeapId,
+  sizes: List<u8>,
+) {
+  var heap = laid_out(id, sizes), wiped = laid_out(id, sizes)
+  heap.memory().copy_from(laid_out(twin_id, sizes).memory())
+  if id != twin_id { wiped.memory().fill(0xff) }
+  expect take_census(edit heap).broken_headers == take_census(edit wiped).broken_headers
+}
