@@ -33,6 +33,7 @@ None.
 19. Canceling every census changes no block, mark or count of erased headers, and a canceled cursor
     never names a later census.
 20. Counting the censuses changes nothing. Neither that nor canceling them all reads a header or fails.
+21. A heap never believes a header that a heap with a different id wrote at that offset.
 
 Rules 1, 7, 11 and 12 assume that no header is *forged,* which means changed into another that passes
 every check. So do rule 5, for the bytes that a resize moves, and rules 8 and 14, for memory. A forged
@@ -65,5 +66,8 @@ heap.
 - A mark from another heap with the same id is taken for this heap's, and may be in its future. As a
   second mark, it then finds no block that's newer than the search. As a first mark with no second,
   it's out of order.
+- A header that's copied both to another offset and to a heap with another id passes its checksum for
+  15 of the other 255 ids, each at one offset that's a multiple of 256 MiB away. An id and an offset take
+  36 bits, and the checksum has 32.
 - The checksum is against accidents, so a header can also be forged on purpose.
 - The stamps last for 2^56 - 2 allocations, resizes and hand-overs, and the next one panics.

@@ -146,7 +146,8 @@ the search runs is still counted and listed as it was, and its `block` is then s
 ## How it works
 
 Each block has a 16-byte header with its size, its owner, a checksum, and a stamp that gives its age.
-The checksum is a CRC-32C, which random bytes pass about one time in four billion.
+The checksum is a CRC-32C, which random bytes pass about one time in four billion. It also covers the
+header's offset and the heap's id.
 
 A cursor counts the blocks that are older than its census. Just before a call splits, merges, resizes
 or hands over blocks, each census reads those that it hasn't reached, and a cursor that's among them
@@ -204,6 +205,9 @@ These hold whatever is written to the heap's memory:
 - **A heap never acts on a block, cursor or mark from a heap with a different id.** The call fails
   with `WrongHeap` and changes nothing. A heap's own never get that failure. Heaps that are given no id
   all have id 0, so this doesn't keep them apart.
+- **A heap never believes a header that a heap with a different id wrote at that offset,** whether it's
+  live or free. Nor does it believe one that was written at another offset, if the ids are the same or
+  both offsets are in the first 256 MiB.
 - Given the heap's own marks, `start_search` fails just when they're out of order, and then changes
   nothing.
 - Taking a mark reads no header and asks for no memory. Each `allocate`, `resize` or `hand_over` that
@@ -240,7 +244,8 @@ These hold whatever is written to the heap's memory:
 The rules below hold however many headers are broken, so long as none has ever been *forged.* That means
 changed through `memory()` into another that passes every check. It can happen by accident, if you write
 back an old copy of a header, such as one from before a hand-over, or copy one from the same offset of
-another heap. A forged header isn't reported. It can make a stale `Block` work again, and totals wrong.
+another heap with the same id. A forged header isn't reported. It can make a stale `Block` work again,
+and totals wrong.
 
 - **A census counts each block that was live at its start exactly once,** with the owner and size that
   it had then, unless it lists that block's header as broken. It counts nothing else. A report that

@@ -13,7 +13,7 @@ import ./src/tally
 import ./src/walk { Walk, has_listed_what_was_due, is_census_of, query_of, stays_accurate }
 
 pub type Offset = layout.Offset
-pub type HeapId = arena.HeapId
+pub type HeapId = header.HeapId
 pub type Block = arena.Block
 pub type Mark = arena.Mark
 pub type Owner = header.Owner
@@ -116,7 +116,8 @@ pub unique type Heap {
   }
 
 // Returns an empty heap of `capacity` bytes, rounded down to a multiple of 16. Give each of a
-// program's heaps its own `id`, so that it can refuse the others' blocks, cursors and marks.
+// program's heaps its own `id`, so that it can refuse the others' blocks, cursors, marks and
+// headers.
 pub fn Heap.new(capacity: Capacity, id: HeapId = 0) -> Heap {
   claim result.arena.id == id, result.arena.erased == Erasures {}
   claim result.arena.ledger.is_empty(), result.arena.memory.size == capacity / 16 * 16

@@ -4,6 +4,7 @@ import ./census {
   BadBlock, Block, Heap, Offset, Owner, Report, SizeClass, Survivor, Total, WrongHeap,
 }
 import ./src/arena { contents_are_no_header }
+import ./src/header { copies_are_noticed }
 import ./src/ledger { Ledger, is_in_class, is_total_of, is_total_where }
 import ./src/search { Query, has_entry_at }
 import ./src/walk { counted_all, found_all, is_census_of, is_search_of, query_of }
@@ -64,6 +65,10 @@ pub proof fn headers_keep_to_their_heap(writer: Heap, reader: Heap, at: Offset) 
   require at + 16 <= writer.arena.memory.size, at + 16 <= reader.arena.memory.size
   require reader.arena.memory[at..at + 16] == writer.arena.memory[at..at + 16]
   claim reader.arena.believed(at) is none
+
+  copies_are_noticed(
+    writer.arena.memory, writer.arena.id, at, reader.arena.memory, reader.arena.id, at,
+  )
 }
 
 // If it lists no broken header, a finished census has the exact totals of what was live at its

@@ -6,8 +6,8 @@
 part arena_terms, proofs/arena
 
 import ./header {
-  Header, Owner, Stamp, free_stamp, header_size, is_same_outside, other_headers_are_kept, span_of,
-  stored_at,
+  Header, HeapId, Owner, Stamp, free_stamp, header_size, is_same_outside, other_headers_are_kept,
+  span_of, stored_at,
 }
 import ./layout { Extent, Layout, Offset }
 import ./ledger {
@@ -16,9 +16,6 @@ import ./ledger {
 }
 import ./report { BrokenHeader, Erasures }
 import ./tally { Total }
-
-// The caller's name for a heap. Heaps with the same id can't be told apart.
-pub type HeapId = Int where 0 <= it <= 255
 
 // Names a live block until it's freed, resized or handed over, and nothing after that.
 // The id and the start are narrow, so that a Block takes 16 bytes.
@@ -103,7 +100,7 @@ pub fn Arena.new(capacity: Offset, id: HeapId) -> Arena {
     result.erased == Erasures {}
 
   var memory = List.filled(capacity, u8(0))
-  write_free_header(edit memory, Extent { start: 0, end: capacity })
+  write_free_header(edit memory, id, Extent { start: 0, end: capacity })
   Arena { id, memory, layout: Layout.new(capacity) }
 }
 
@@ -129,8 +126,8 @@ pub inline fn Arena.header_of(self, block: Extent) -> Header? {
   claim if @layout.is_block(block) { result == @believed(block.start) }
   claim Header.read.calls.size <= 1
 
-  proof unfold stored_at(@memory, block.start)
-  header = try Header.read(@memory, block.start)
+  proof unfold stored_at(@memory, @id, block.start)
+  header = try Header.read(@memory, @id, block.start)
   if span_of(header.size) != block.size() { return none }
   if header.is_free() != @layout.is_free(block.start) { return none }
   header
@@ -194,7 +191,7 @@ pub inline fn Arena.place(edit self, gap: Extent, size: Size, owner: Owner) -> B
   span = span_of(size)
   @layout.occupy(gap, span)
   if span < gap.size() {
-    write_free_header(edit @memory, Extent { start: gap.start + span, end: gap.end })
+    write_free_header(edit @memory, @id, Extent { start: gap.start + span, end: gap.end })
   }
 
   spec halfway = @memory
@@ -202,9 +199,9 @@ pub inline fn Arena.place(edit self, gap: Extent, size: Size, owner: Owner) -> B
   @highest_owner = max(@highest_owner, owner)
   @live = @live.plus(Total { blocks: 1, bytes: size })
   header = Header { stamp, owner, size: u32(size) }
-  header.write(edit @memory, gap.start)
-  proof other_headers_are_kept(@memory, halfway, gap.start, gap.start + header_size)
-  proof other_headers_are_kept(@memory, old @memory, gap.start, gap.end)
+  header.write(edit @memory, @id, gap.start)
+  proof other_headers_are_kept(@memory, halfway, @id, gap.start, gap.start + header_size)
+  proof other_headers_are_kept(@memory, old @memory, @id, gap.start, gap.end)
   @ledger = proof_only(@ledger.with_entry(gap.start, header))
   Block { heap_id: u8(@id), start: u32(gap.start), stamp }
 }
@@ -224,8 +221,8 @@ pub inline fn Arena.release(edit self, block: Located, merged: Extent) {
   claim never panics except [Total.minus]
 
   @layout.vacate(block.extent, merged)
-  write_free_header(edit @memory, merged)
-  proof other_headers_are_kept(@memory, old @memory, merged.start, merged.end)
+  write_free_header(edit @memory, @id, merged)
+  proof other_headers_are_kept(@memory, old @memory, @id, merged.start, merged.end)
   @live = @live.minus(Total { blocks: 1, bytes: block.header.size })
   @ledger = proof_only(@ledger.without(block.extent.start))
 }
@@ -318,8 +315,8 @@ pub fn Arena.hand_over(edit self, block: Located, owner: Owner) -> Block {
   start = block.extent.start
   header = Header { stamp: take_stamp(edit @next_stamp), owner, size: block.header.size }
   @highest_owner = max(@highest_owner, owner)
-  header.write(edit @memory, start)
-  proof other_headers_are_kept(@memory, old @memory, start, start + header_size)
+  header.write(edit @memory, @id, start)
+  proof other_headers_are_kept(@memory, old @memory, @id, start, start + header_size)
   @ledger = proof_only(@ledger.without(start).with_entry(start, header))
   Block.at(@id, start, header)
 }
@@ -330,14 +327,14 @@ pub inline fn take_stamp(edit next: Stamp) -> Stamp {
   next - 1
 }
 
-inline fn write_free_header(edit memory: [u8], gap: Extent) {
+inline fn write_free_header(edit memory: [u8], heap_id: HeapId, gap: Extent) {
   claim is_same_outside(memory, old memory, gap.start, gap.start + header_size)
   claim if memory.size <= 1 << 32 {
-    stored_at(memory, gap.start) is some(header)
+    stored_at(memory, heap_id, gap.start) is some(header)
       and header.is_free()
       and header.size == gap.size() - header_size
   }
 
   header = Header { stamp: free_stamp, owner: 0, size: u32(gap.size() - header_size) }
-  header.write(edit memory, gap.start)
+  header.write(edit memory, heap_id, gap.start)
 }

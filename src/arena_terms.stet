@@ -39,7 +39,7 @@ pub spec fn Arena.has_added(
 
 // The header of the block that starts here, unless it's broken.
 pub spec fn Arena.believed(self, at: Offset) -> Header? {
-  header = try stored_at(@memory, at)
+  header = try stored_at(@memory, @id, at)
   fits = end_of_block(at, header.size) == @layout.end_of(at)
   if fits and (header.stamp == free_stamp) == @layout.starts_gap(at) { header } else { none }
 }

@@ -3,7 +3,7 @@
 //   0  the owner in the low 8 bits, and the stamp's low 24 bits above it
 //   4  the stamp's high 32 bits
 //   8  the size
-//  12  the CRC-32C of the header's own offset and the other three words
+//  12  the CRC-32C of the header's origin (its heap's id and its offset) and the other three words
 
 part header_proofs, proofs/checksum
 
@@ -11,6 +11,9 @@ import crc
 import ./layout { Offset, alignment }
 
 pub const header_size = 16
+
+// The caller's name for a heap. Heaps with the same id can't be told apart.
+pub type HeapId = Int where 0 <= it <= 255
 
 pub type Owner = u8
 
@@ -29,9 +32,9 @@ pub fn Header.is_free(self) -> Bool { @stamp == free_stamp }
 // Returns how much of the heap a block of this size takes, including its header and padding.
 pub fn span_of(size: Size) -> Int { header_size + size.round_up(alignment) }
 
-pub inline fn Header.write(self, edit memory: [u8], at: Offset) {
+pub inline fn Header.write(self, edit memory: [u8], heap_id: HeapId, at: Offset) {
   require at + header_size <= memory.size
-  claim if memory.size <= 1 << 32 { stored_at(memory, at) == self }
+  claim if memory.size <= 1 << 32 { stored_at(memory, heap_id, at) == self }
   claim is_same_outside(memory, old memory, at, at + header_size)
 
   low = (u32.wrap(@stamp) <<% 8) | u32(@owner)
@@ -39,25 +42,25 @@ pub inline fn Header.write(self, edit memory: [u8], at: Offset) {
   memory.store_le32(at, low)
   memory.store_le32(at + 4, high)
   memory.store_le32(at + 8, @size)
-  memory.store_le32(at + 12, checksum(at, low, high, @size))
+  memory.store_le32(at + 12, checksum(origin_of(heap_id, at), low, high, @size))
   prove ((Int(high) << 24) | Int(low >> 8)) == @stamp, u8.wrap(low) == @owner
 }
 
 // Returns none if the checksum is wrong.
-pub inline fn Header.read(memory: [u8], at: Offset) -> Header? {
+pub inline fn Header.read(memory: [u8], heap_id: HeapId, at: Offset) -> Header? {
   require at + header_size <= memory.size
 
   low = memory.load_le32(at)
   high = memory.load_le32(at + 4)
   size = memory.load_le32(at + 8)
-  if memory.load_le32(at + 12) != checksum(at, low, high, size) { return none }
+  if memory.load_le32(at + 12) != checksum(origin_of(heap_id, at), low, high, size) { return none }
   Header { stamp: (Int(high) << 24) | Int(low >> 8), owner: u8.wrap(low), size }
 }
 
 // What `Header.read` returns, or none past the end of memory.
-pub spec fn stored_at(memory: [u8], at: Offset) -> Header? {
+pub spec fn stored_at(memory: [u8], heap_id: HeapId, at: Offset) -> Header? {
   opaque
-  if at + header_size <= memory.size <= 1 << 32 { Header.read(memory, at) } else { none }
+  if at + header_size <= memory.size <= 1 << 32 { Header.read(memory, heap_id, at) } else { none }
 }
 
 pub spec fn is_same_outside(memory: [u8], earlier: [u8], start: Int, end: Int) -> Bool {
@@ -65,9 +68,14 @@ pub spec fn is_same_outside(memory: [u8], earlier: [u8], start: Int, end: Int) -
     and every at in 0..memory.size { start <= at < end or memory[at] == earlier[at] }
 }
 
+// An id and an offset have to share 32 bits, since that's all that a checksum can tell apart. Half
+// of the id goes in the offset's low four bits, which are always 0, and half over its high four. So
+// one id can't make up for another offset in the first 256 MiB.
+inline fn origin_of(heap_id: HeapId, at: Offset) -> u32 { u32(at) ^ u32(heap_id).rotate_right(4) }
+
 // In a CRC this short, a few flipped bits can't cancel out. In a hash they can.
-fn checksum(at: Offset, low: u32, high: u32, size: u32) -> u32 {
-  crc.crc32c(0, bytes_of(u32(at), low, high, size))
+fn checksum(origin: u32, low: u32, high: u32, size: u32) -> u32 {
+  crc.crc32c(0, bytes_of(origin, low, high, size))
 }
 
 // The words are stored in pairs, since a CRC that loads 64 bits is slow after narrower stores.

@@ -1,6 +1,8 @@
+const heap_id = 0xa7
+
 fn written(header: Header, at: Offset) -> List<u8> {
   var memory = List.filled(64, u8(0))
-  header.write(edit memory, at)
+  header.write(edit memory, heap_id, at)
   memory
 }
 
@@ -14,7 +16,7 @@ test span_of {
 }
 
 test "a header reads back as it was written" (header: Header) {
-  expect Header.read(written(header, 16), 16) == header
+  expect Header.read(written(header, 16), heap_id, 16) == header
 }
 
 test "the bytes are laid out as the comment says" {
@@ -27,7 +29,7 @@ fn expect_flips_are_noticed(edit memory: [u8], limit: Size, count: Size) {
   if count == 0 { return }
   for bit in 0..limit {
     flip(edit memory, bit)
-    expect Header.read(memory, 0) is none
+    expect Header.read(memory, heap_id, 0) is none
     expect_flips_are_noticed(edit memory, bit, count - 1)
     flip(edit memory, bit)
   }
@@ -39,20 +41,23 @@ test "any one, two or three flipped bits are noticed" {
 }
 
 test "a header that's filled with one byte is noticed" {
-  at = each(0, 16, 48)
-  for fill in 0..256 { expect Header.read(List.filled(64, u8(fill)), at) is none }
+  (id, at) = (each(0..256), each(0, 16, 48))
+  for fill in 0..256 {
+    expect Header.read(List.filled(64, u8(fill)), id, at) is none
+  }
 }
 
 test "a header that's copied to another place is noticed" (header: Header) {
   var memory = written(header, 0)
   memory.copy_items(0, 32, header_size)
-  expect Header.read(memory, 32) is none
+  expect Header.read(memory, heap_id, 32) is none
 }
 
 // Returns how the checksum is wrong, for each way of flipping up to `count` more bits below
 // `limit`.
 fn mismatches(edit memory: [u8], limit: Size, count: Size) -> List<u32> {
-  expected = checksum(0, memory.load_le32(0), memory.load_le32(4), memory.load_le32(8))
+  expected =
+    checksum(origin_of(heap_id, 0), memory.load_le32(0), memory.load_le32(4), memory.load_le32(8))
   var found: List<u32> = [memory.load_le32(12) ^ expected]
   if count == 0 { return found }
   for bit in 0..limit {
@@ -78,7 +83,7 @@ test "any run of inverted bits is noticed" {
     var memory = written(Header { stamp: 12_345, owner: 7, size: 100 }, 0)
     for bit in start..128 {
       flip(edit memory, bit)
-      expect Header.read(memory, 0) is none
+      expect Header.read(memory, heap_id, 0) is none
     }
   }
 }

@@ -5,8 +5,8 @@
 
 part search_terms
 
-import ./arena { Block, HeapId, Mark, WrongHeap }
-import ./header { Header, Owner, Stamp }
+import ./arena { Block, Mark, WrongHeap }
+import ./header { Header, HeapId, Owner, Stamp }
 import ./layout { Offset }
 import ./ledger { Ledger, is_in_class, is_total_of, is_total_where }
 import ./tally { SizeClass, Tally, Total, size_class }

@@ -46,6 +46,24 @@ fn check_erasures(edit heap: Heap) {
   check(report.erased_count == 2 and report.last_erased == highest, "the offset is kept")
 }
 
+// A twin's headers have the longest span and the highest offset, and its id differs in one half.
+fn check_twin(edit heap: Heap, id: census.HeapId) {
+  var twin = Heap.new(capacity, id)
+  blocks = [heap.allocate(capacity - 32, 0), heap.allocate(0, 0)]
+  for size in [capacity - 32, 0] { _ = twin.allocate(size, 0) }
+  swap_headers(edit heap, edit twin)
+  broken = finish(edit heap, heap.start_census()).broken_headers.map(header => header.at)
+  check(broken == [0, capacity - 16], "the headers of heap {id} are broken")
+  swap_headers(edit heap, edit twin)
+  for block in blocks { heap.free(block) }
+}
+
+fn swap_headers(edit a: Heap, edit b: Heap) {
+  for start in [0, capacity - 16] {
+    for at in start..start + 16 { swap(edit a.memory()[at], edit b.memory()[at]) }
+  }
+}
+
 // If a hand-over copied the block, a million of these would take days.
 fn check_hand_overs(edit heap: Heap) {
   var large = heap.allocate(capacity - 32, 1)
@@ -119,6 +137,7 @@ fn main() {
   var heap = Heap.new(capacity + 15, id: 255)
   check_extremes(edit heap)
   check_erasures(edit heap)
+  for id in [15, 240] { check_twin(edit heap, id) }
   check_hand_overs(edit heap)
   check_turnover(edit heap)
 }

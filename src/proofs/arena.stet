@@ -84,14 +84,21 @@ proof fn rooms_without(arena: Arena, block: Extent, merged: Extent, size: Size) 
 pub proof fn contents_are_no_header(before: Arena, after: Arena, block: Extent) {
   require identical(after.layout, before.layout),
     identical(after.ledger, before.ledger),
-    after.live == before.live
+    after.live == before.live,
+    after.id == before.id
   require before.layout.is_block(block)
   require is_same_outside(after.memory, before.memory, block.start + header_size, block.end)
   claim every at: Offset { after.is_broken(at) == before.is_broken(at) }
   claim after.has_no_new_damage(before),
     after.keeps_bytes(before, before.ledger.without(block.start))
 
-  other_headers_are_kept(after.memory, before.memory, block.start + header_size, block.end)
+  other_headers_are_kept(
+    after.memory,
+    before.memory,
+    before.id,
+    block.start + header_size,
+    block.end,
+  )
 }
 
 // No bit is left inside a merged block, since a boundary always has a live block on one side.

@@ -92,13 +92,13 @@ proof fn one_shift_keeps_zero_and_parity(word: u32) {
   claim crc.Crc.shift_one_bit(word, polynomial).count_ones() % 2 == word.count_ones() % 2 by bits
 }
 
-proof fn checksum_is_linear(at: Offset, a: [u32; 3], b: [u32; 3]) {
-  claim (checksum(at, a[0], a[1], a[2]) ^ checksum(at, b[0], b[1], b[2]))
+proof fn checksum_is_linear(origin: u32, a: [u32; 3], b: [u32; 3]) {
+  claim (checksum(origin, a[0], a[1], a[2]) ^ checksum(origin, b[0], b[1], b[2]))
     == effect_of(a[0] ^ b[0], a[1] ^ b[1], a[2] ^ b[2])
 
-  checksum_goes_by_words(at, a[0], a[1], a[2])
-  checksum_goes_by_words(at, b[0], b[1], b[2])
-  start = scramble(~u32(at))
+  checksum_goes_by_words(origin, a[0], a[1], a[2])
+  checksum_goes_by_words(origin, b[0], b[1], b[2])
+  start = scramble(~origin)
   scramble_is_linear(start, a[0], start, b[0])
   (a_state, b_state) = (scramble(start ^ a[0]), scramble(start ^ b[0]))
   prove (a_state ^ b_state) == scramble(a[0] ^ b[0])
@@ -108,6 +108,38 @@ proof fn checksum_is_linear(at: Offset, a: [u32; 3], b: [u32; 3]) {
     scramble(scramble(a_state ^ a[1]) ^ a[2]),
     scramble(scramble(b_state ^ b[1]) ^ b[2]),
   )
+}
+
+// The same three words never have the same checksum at two origins.
+proof fn origin_survives(a: u32, b: u32, low: u32, high: u32, size: u32) {
+  claim if a != b { checksum(a, low, high, size) != checksum(b, low, high, size) }
+
+  checksum_goes_by_words(a, low, high, size)
+  checksum_goes_by_words(b, low, high, size)
+  prove (~a ^ 0) == ~a, (~b ^ 0) == ~b by bits
+  scramble_keeps_apart(~a, ~b, 0)
+  (a_state, b_state) = (scramble(~a), scramble(~b))
+  scramble_keeps_apart(a_state, b_state, low)
+  (a_low, b_low) = (scramble(a_state ^ low), scramble(b_state ^ low))
+  scramble_keeps_apart(a_low, b_low, high)
+  scramble_keeps_apart(scramble(a_low ^ high), scramble(b_low ^ high), size)
+}
+
+proof fn scramble_keeps_apart(a: u32, b: u32, word: u32) {
+  claim if a != b { scramble(a ^ word) != scramble(b ^ word) }
+
+  scramble_is_linear(a, word, b, word)
+  prove ((a ^ b) ^ (word ^ word)) == (a ^ b) by bits
+  xor_laws(a, b)
+  xor_laws(scramble(a ^ word), scramble(b ^ word))
+}
+
+proof fn origins_differ(a_id: u8, a: u32, b_id: u8, b: u32) {
+  spec is_shared = origin_of(a_id, a) == origin_of(b_id, b)
+  claim if is_shared { (a == b) == (a_id == b_id) } by bits
+  claim if is_shared and a % 16 == 0 and b % 16 == 0 and a < 1 << 28 and b < 1 << 28 {
+    a == b
+  } by bits
 }
 
 proof fn inverting_both_keeps_xor(a: u32, b: u32) { claim (~a ^ ~b) == (a ^ b) by bits }
@@ -122,13 +154,13 @@ proof fn scramble_is_linear(a_state: u32, a_word: u32, b_state: u32, b_word: u32
 }
 
 // std defines a CRC a byte at a time. The rest of this file shows what it does to whole words.
-proof fn checksum_goes_by_words(at: Offset, low: u32, high: u32, size: u32) {
-  claim checksum(at, low, high, size)
-    == ~scramble(scramble(scramble(scramble(~u32(at)) ^ low) ^ high) ^ size)
+proof fn checksum_goes_by_words(origin: u32, low: u32, high: u32, size: u32) {
+  claim checksum(origin, low, high, size)
+    == ~scramble(scramble(scramble(scramble(~origin) ^ low) ^ high) ^ size)
 
-  bytes = bytes_of(u32(at), low, high, size)
-  prove (0xffff_ffff ^ u32(at)) == ~u32(at) by bits
-  prove checksum(at, low, high, size) == ~register_at(bytes, 16)
+  bytes = bytes_of(origin, low, high, size)
+  prove (0xffff_ffff ^ origin) == ~origin by bits
+  prove checksum(origin, low, high, size) == ~register_at(bytes, 16)
   feeds_word(bytes, 0)
   feeds_word(bytes, 4)
   feeds_word(bytes, 8)
