@@ -1,5 +1,6 @@
 import census
 import system { FakeLog, FakeStdout }
+import /tests/helpers { take_census }
 
 test "the hunt finds the block that leaked" {
   var stdout = FakeStdout.new()
@@ -19,4 +20,28 @@ test "however little room there is, the hunt ends just its own search" {
 
   expect heap.census_count() == 1
   heap.cancel_census(other)
+}
+
+fn printed_by_hunt(edit heap: Heap, cursor: Cursor, edit packet: Block) -> List<Text> {
+  var stdout = FakeStdout.new()
+  with Console = edit stdout { hunt(edit heap, cursor, edit packet) }
+  stdout.out.utf8_lossy().lines().map(line => copy line)
+}
+
+test "a block that's freed just after the search starts isn't a leak, and the hunt goes on" {
+  var heap = Heap.new(64 * 1024)
+  var packet = heap.allocate(100, 1)
+  start = heap.mark()
+  scratch = heap.allocate(50, 2)
+  _ = heap.allocate(30, 2)
+  cursor = heap.start_search(10, start, heap.mark())
+  heap.free(scratch)
+
+  expect printed_by_hunt(edit heap, cursor, edit packet) == [
+    "blocks left: 2",
+    "couldn't free owner 2's 50 bytes: the block has been freed, resized or handed over",
+    "owner 2 leaked 30 bytes",
+  ]
+
+  expect take_census(edit heap).by_owner(2) == census.Total {}
 }
