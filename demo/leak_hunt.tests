@@ -1,5 +1,6 @@
 import census
 import system { FakeLog, FakeStdout }
+import /tests/helpers { take_census }
 
 test "the hunt finds the three packets that leaked, in two pages" {
   var stdout = FakeStdout.new()
@@ -29,4 +30,35 @@ test "whichever tick runs out of room, the hunt ends just its own search" {
 
   expect controller.heap.census_count() == 1
   controller.heap.cancel_census(other)
+}
+
+fn Controller.printed_by_hunt(edit self, start: Mark, end: Mark) -> List<Text> {
+  var stdout = FakeStdout.new()
+  with Console = edit stdout { @hunt(start, end) }
+  stdout.out.utf8_lossy().lines().map(line => copy line)
+}
+
+// The radio frees those in use while the first page is being found, so no later page has them.
+test "whichever blocks are still in use, the hunt frees just the leaks, and explains the rest" (
+  is_in_use: [Bool; 4],
+) {
+  var controller = Controller { heap: Heap.new(64 * 1024) }, expected = List<Text>()
+  start = controller.heap.mark()
+  for size in 0..4 {
+    block = controller.heap.allocate(size, 2)
+    entry = "{size} bytes at {block.offset()}, of owner 2"
+    if not is_in_use[size] {
+      expected.push("  {entry}")
+    } else {
+      controller.packets.push_back(block)
+      if size < 2 {
+        expected.push("  couldn't free {entry}: the block has been freed, resized or handed over")
+      }
+    }
+  }
+
+  end = controller.heap.mark()
+  while controller.packets.size < 20 { controller.tick() }
+  expect controller.printed_by_hunt(start, end).filter(line => line.starts_with("  ")) == expected
+  expect take_census(edit controller.heap).by_owner(2).blocks == 0
 }

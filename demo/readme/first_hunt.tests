@@ -45,3 +45,37 @@ test "a block that's freed just after the search starts isn't a leak, and the hu
 
   expect take_census(edit heap).by_owner(2) == census.Total {}
 }
+
+type Fate = leaked | freed | resized | handed_over | broken
+
+test "whatever happens to the listed blocks, the hunt frees just the leaks, and explains the rest" (
+  fates: [Fate; 5],
+) {
+  var heap = Heap.new(64 * 1024)
+  var packet = heap.allocate(300, 1)
+  start = heap.mark()
+  blocks = List.filled_by(5, size => heap.allocate(size, 2))
+  cursor = heap.start_search(10, start)
+  _ = heap.advance(cursor, 6)
+
+  var expected: List<Text> = ["blocks left: 5"]
+  for size, block in blocks {
+    match fates[size] {
+      :leaked => {}
+      :freed => heap.free(block)
+      :resized => _ = heap.resize(block, size)
+      :handed_over => _ = heap.hand_over(block, 3)
+      :broken => heap.memory()[block.offset() - 1] ^= 1
+    }
+
+    expected.push(match fates[size] {
+      :leaked => "owner 2 leaked {size} bytes"
+      :broken => "couldn't free owner 2's {size} bytes: the block's header is broken"
+      else =>
+        "couldn't free owner 2's {size} bytes: the block has been freed, resized or handed over"
+    })
+  }
+
+  expect printed_by_hunt(edit heap, cursor, edit packet) == expected
+  expect take_census(edit heap).live.blocks == 1 + fates.count(fate => fate is not :leaked | :freed)
+}
