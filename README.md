@@ -73,15 +73,23 @@ fn hunt(edit heap: Heap, cursor: Cursor, edit packet: Block) {
     report = heap.advance(cursor, budget: 1) else continue
     found = report.survivors() else panic("it was a search")
     Console.print("blocks left: {found.total().blocks}")  // blocks left: 1
-    for leak in found.oldest {
-      Console.print("owner {leak.owner} leaked {leak.size} bytes")  // owner 2 leaked 30 bytes
-      heap.free(leak.block)
+    for entry in found.oldest {
+      heap.free(entry.block) catch why {
+        Console.print("couldn't free owner {entry.owner}'s {entry.size} bytes: {why}")
+        continue
+      }
+
+      Console.print("owner {entry.owner} leaked {entry.size} bytes")  // owner 2 leaked 30 bytes
     }
 
     return
   }
 }
 ```
+
+A search lists what was live when it started. If the program has since freed, resized or handed over a
+block, its entry is stale and doesn't show a leak. So the hunt only calls a block a leak once it has
+freed it, and goes on past any that it can't free.
 
 If there are more survivors than the limit, search again with the last one's `mark()` as `after`, and
 the same `before`. demo/leak_hunt.stet does that, and `stet run demo/leak_hunt.stet` runs it.

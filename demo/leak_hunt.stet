@@ -30,9 +30,14 @@ fn Controller.hunt(edit self, start: Mark, end: Mark) {
     report = @search(after, end)
     found = report.survivors() else panic("it was a search")
     Console.print("{found.total().blocks} left, of {report.live.blocks} live")
-    for leak in found.oldest {
-      Console.print("  {leak.size} bytes at {leak.block.offset()}, of owner {leak.owner}")
-      @heap.free(leak.block)
+    for entry in found.oldest {
+      description = "{entry.size} bytes at {entry.block.offset()}, of owner {entry.owner}"
+      @heap.free(entry.block) catch why {
+        Console.print("  couldn't free {description}: {why}")
+        continue
+      }
+
+      Console.print("  {description}")
     }
 
     after = found.oldest.last()?.mark() else return

@@ -59,6 +59,9 @@ test "whichever blocks are still in use, the hunt frees just the leaks, and expl
 
   end = controller.heap.mark()
   while controller.packets.size < 20 { controller.tick() }
+
+  // With these, a page takes a tick for each of the four.
+  for _ in 0..16 { _ = controller.heap.allocate(0, 3) }
   expect controller.printed_by_hunt(start, end).filter(line => line.starts_with("  ")) == expected
   expect take_census(edit controller.heap).by_owner(2).blocks == 0
 }

@@ -25,9 +25,13 @@ fn hunt(edit heap: Heap, cursor: Cursor, edit packet: Block) {
     report = heap.advance(cursor, budget: 1) else continue
     found = report.survivors() else panic("it was a search")
     Console.print("blocks left: {found.total().blocks}")  // blocks left: 1
-    for leak in found.oldest {
-      Console.print("owner {leak.owner} leaked {leak.size} bytes")  // owner 2 leaked 30 bytes
-      heap.free(leak.block)
+    for entry in found.oldest {
+      heap.free(entry.block) catch why {
+        Console.print("couldn't free owner {entry.owner}'s {entry.size} bytes: {why}")
+        continue
+      }
+
+      Console.print("owner {entry.owner} leaked {entry.size} bytes")  // owner 2 leaked 30 bytes
     }
 
     return
