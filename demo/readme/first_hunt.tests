@@ -79,3 +79,17 @@ test "whatever happens to the listed blocks, the hunt frees just the leaks, and 
   expect printed_by_hunt(edit heap, cursor, edit packet) == expected
   expect take_census(edit heap).live.blocks == 1 + fates.count(fate => fate is not :leaked | :freed)
 }
+
+test "the hunt warns of a leak whose header an overrun broke" {
+  var heap = Heap.new(64 * 1024)
+  var packet = heap.allocate(100, 1)
+  start = heap.mark()
+  scratch = heap.allocate(32, 2)
+  _ = heap.allocate(30, 2)
+  heap.memory()[scratch.offset()..][..33].fill(0xa5)
+  heap.free(scratch)
+
+  cursor = heap.start_search(10, start, heap.mark())
+  expect printed_by_hunt(edit heap, cursor, edit packet)
+    == ["blocks left: 0", "1 block of 30 bytes was unreadable and may be a leak"]
+}
