@@ -1,6 +1,6 @@
 import census
 import system { FakeLog, FakeStdout }
-import /tests/helpers { take_census }
+import /tests/helpers { leak_with_damage, take_census }
 
 test "the hunt finds the three packets that leaked, in two pages" {
   var stdout = FakeStdout.new()
@@ -63,5 +63,17 @@ test "whichever blocks are still in use, the hunt frees just the leaks, and expl
   // With these, a page takes a tick for each of the four.
   for _ in 0..16 { _ = controller.heap.allocate(0, 3) }
   expect controller.printed_by_hunt(start, end).filter(line => line.starts_with("  ")) == expected
+  expect take_census(edit controller.heap).by_owner(2).blocks == 0
+}
+
+test "whichever headers are broken, the hunt frees each leak or warns of it on every page" (
+  is_broken: [Bool; 5],
+) {
+  var controller = Controller { heap: Heap.new(64 * 1024) }
+  start = controller.heap.mark()
+  warnings = leak_with_damage(edit controller.heap, is_broken)
+  printed = controller.printed_by_hunt(start, controller.heap.mark())
+  pages = printed.filter(line => line.contains(" left, "))
+  expect printed.filter(line => line.contains("unreadable")) == pages.flat_map(_ => warnings)
   expect take_census(edit controller.heap).by_owner(2).blocks == 0
 }

@@ -1,6 +1,6 @@
 import census
 import system { FakeLog, FakeStdout }
-import /tests/helpers { take_census }
+import /tests/helpers { leak_with_damage, take_census }
 
 test "the hunt finds the block that leaked" {
   var stdout = FakeStdout.new()
@@ -92,4 +92,17 @@ test "the hunt warns of a leak whose header an overrun broke" {
   cursor = heap.start_search(10, start, heap.mark())
   expect printed_by_hunt(edit heap, cursor, edit packet)
     == ["blocks left: 0", "1 block of 30 bytes was unreadable and may be a leak"]
+}
+
+test "whichever headers are broken, the hunt frees each leak or warns of it" (
+  is_broken: [Bool; 5],
+) {
+  var heap = Heap.new(64 * 1024)
+  var packet = heap.allocate(300, 1)
+  start = heap.mark()
+  warnings = leak_with_damage(edit heap, is_broken)
+  cursor = heap.start_search(10, start)
+  printed = printed_by_hunt(edit heap, cursor, edit packet)
+  expect printed.filter(line => line.contains("unreadable")) == warnings
+  expect take_census(edit heap).by_owner(2).blocks == 0
 }
