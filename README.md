@@ -46,7 +46,7 @@ Mark the start and the end of a job, let the program run on, and then search for
 are left. Those are its *survivors.*
 
 ```stet
-import local/census { Block, Cursor, Heap }
+import local/census { Block, Cursor, Heap, Total }
 
 fn main() {
   var heap = Heap.new(64 * 1024)
@@ -73,6 +73,7 @@ fn hunt(edit heap: Heap, cursor: Cursor, edit packet: Block) {
     report = heap.advance(cursor, budget: 1) else continue
     found = report.survivors() else panic("it was a search")
     Console.print("blocks left: {found.total().blocks}")  // blocks left: 1
+    warn_of(report.unreadable())
     for entry in found.oldest {
       heap.free(entry.block) catch why {
         Console.print("couldn't free owner {entry.owner}'s {entry.size} bytes: {why}")
@@ -85,11 +86,24 @@ fn hunt(edit heap: Heap, cursor: Cursor, edit packet: Block) {
     return
   }
 }
+
+fn warn_of(unreadable: Total) {
+  if unreadable.blocks == 1 {
+    Console.print("1 block of {unreadable.bytes} bytes was unreadable and may be a leak")
+  } else if unreadable.blocks > 1 {
+    Console.print(
+      "{unreadable.blocks} blocks of {unreadable.bytes} bytes were unreadable and may be leaks"
+    )
+  }
+}
 ```
 
 A search lists what was live when it started. If the program has since freed, resized or handed over a
 block, its entry is stale and doesn't show a leak. So the hunt only calls a block a leak once it has
 freed it, and goes on past any that it can't free.
+
+A block whose header is broken can't be a survivor, since nothing shows when it was made. So the hunt
+also warns of what was unreadable in the whole heap, which may be leaks too.
 
 If there are more survivors than the limit, search again with the last one's `mark()` as `after`, and
 the same `before`. demo/leak_hunt.stet does that, and `stet run demo/leak_hunt.stet` runs it.

@@ -1,7 +1,7 @@
 // A radio replaces a packet on every tick, and during one job it forgets to free a few. A search
 // finds them a page at a time while the radio carries on.
 
-import census { Block, Heap, Mark, Report }
+import census { Block, Heap, Mark, Report, Total }
 
 const radio = 1
 
@@ -30,6 +30,7 @@ fn Controller.hunt(edit self, start: Mark, end: Mark) {
     report = @search(after, end)
     found = report.survivors() else panic("it was a search")
     Console.print("{found.total().blocks} left, of {report.live.blocks} live")
+    warn_of(report.unreadable())
     for entry in found.oldest {
       description = "{entry.size} bytes at {entry.block.offset()}, of owner {entry.owner}"
       @heap.free(entry.block) catch why {
@@ -41,6 +42,16 @@ fn Controller.hunt(edit self, start: Mark, end: Mark) {
     }
 
     after = found.oldest.last()?.mark() else return
+  }
+}
+
+fn warn_of(unreadable: Total) {
+  if unreadable.blocks == 1 {
+    Console.print("1 block of {unreadable.bytes} bytes was unreadable and may be a leak")
+  } else if unreadable.blocks > 1 {
+    Console.print(
+      "{unreadable.blocks} blocks of {unreadable.bytes} bytes were unreadable and may be leaks"
+    )
   }
 }
 

@@ -1,4 +1,4 @@
-import census { Block, Cursor, Heap }
+import census { Block, Cursor, Heap, Total }
 
 fn main() {
   var heap = Heap.new(64 * 1024)
@@ -25,6 +25,7 @@ fn hunt(edit heap: Heap, cursor: Cursor, edit packet: Block) {
     report = heap.advance(cursor, budget: 1) else continue
     found = report.survivors() else panic("it was a search")
     Console.print("blocks left: {found.total().blocks}")  // blocks left: 1
+    warn_of(report.unreadable())
     for entry in found.oldest {
       heap.free(entry.block) catch why {
         Console.print("couldn't free owner {entry.owner}'s {entry.size} bytes: {why}")
@@ -35,5 +36,15 @@ fn hunt(edit heap: Heap, cursor: Cursor, edit packet: Block) {
     }
 
     return
+  }
+}
+
+fn warn_of(unreadable: Total) {
+  if unreadable.blocks == 1 {
+    Console.print("1 block of {unreadable.bytes} bytes was unreadable and may be a leak")
+  } else if unreadable.blocks > 1 {
+    Console.print(
+      "{unreadable.blocks} blocks of {unreadable.bytes} bytes were unreadable and may be leaks"
+    )
   }
 }
