@@ -105,8 +105,14 @@ freed it, and goes on past any that it can't free.
 A block whose header is broken can't be a survivor, since nothing shows when it was made. So the hunt
 also warns of what was unreadable in the whole heap, which may be leaks too.
 
-If there are more survivors than the limit, search again with the last one's `mark()` as `after`, and
-the same `before`. demo/leak_hunt.stet does that, and `stet run demo/leak_hunt.stet` runs it.
+If there may be more survivors than the limit, list them a page at a time. **Take the second mark once,
+before the first page, and give it to every page as `before`.** For each later page, give the last
+entry's `mark()` as `after`, and stop at a page that's empty. demo/leak_hunt.stet does that, and
+`stet run demo/leak_hunt.stet` runs it.
+
+If you leave `before` out, it means now, which is later for each page. Later pages then have the blocks
+that were made meanwhile, including a listed one that you've resized or handed over. So the same block
+can keep coming back, and the paging may never end.
 
 A block is *made* by the `allocate`, `resize` or `hand_over` that returned it. So a resize or a
 hand-over makes it the newest block, even if nothing else about it changes, and one that's resized or
@@ -298,6 +304,10 @@ two minutes of processor time.
 - A hand-over copies none of the block's bytes, and asks for no memory. A script hands over a block of
   nearly 4 GiB a million times.
 - A header fails its checksum if four, five or six of its bits flip, or any run of them is inverted.
+- Paging with one `before` shows each block once and ends, even if you free, resize or hand over those
+  that are listed, or allocate more.
+- The examples here and the demos end their census if a call in the loop fails. Both hunts go on past an
+  entry that they can't free, and warn of what was unreadable.
 - Which of `:stale` and `:broken_header` a caller gets, and the failures' messages.
 - `start_census`, `start_search`, `cancel_census`, `position` and the calls that read a report don't
   panic if their arguments are in range. Their indexes and sums are proved safe or checked at run time.

@@ -39,7 +39,8 @@ pub fn Query.check(self, heap_id: HeapId) fails WrongHeap | MarksOutOfOrder {
 // or handed over since.
 pub data Survivor { block: Block, owner: Owner, size: u32 }
 
-// Returns the moment just after it was made. A search that starts there gives the next page.
+// Returns the moment just after it was made. A search that starts there gives the next page. Give
+// every page the same `before`, since one that's left out is later each time.
 pub fn Survivor.mark(self) -> Mark {
   claim result.is_just_after(@block)
 

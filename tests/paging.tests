@@ -1,5 +1,5 @@
 import census { Block, Heap, Mark, Total }
-import ./helpers { finish, survivors_in, take_census }
+import ./helpers { finish, handles_in, survivors_in, take_census }
 
 const most_pages = 100
 
@@ -9,7 +9,7 @@ fn page_through<E>(
   limit: census.Limit,
   visit: fn(edit Heap, Block) fails E,
 ) -> List<List<Int>> {
-  before: Mark? = none
+  before = heap.mark()
   var after: Mark? = none, pages = List<List<Int>>()
   for _ in 0..most_pages {
     found = survivors_in(finish(edit heap, heap.start_search(limit, after, before)))
@@ -50,4 +50,12 @@ test "paging shows each block once and ends, whatever is done with those listed"
   })
 
   expect pages.flat_map(page => page) == offsets and pages.last() == []
+}
+
+test "with no second mark, a block that's handed over is on a later page again" {
+  var heap = Heap.new(1024)
+  _ = heap.allocate(10, 1)
+  listed = survivors_in(finish(edit heap, heap.start_search(1))).oldest[0]
+  handed = heap.hand_over(listed.block, 9)
+  expect handles_in(finish(edit heap, heap.start_search(1, after: listed.mark()))) == [handed]
 }
