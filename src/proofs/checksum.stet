@@ -131,7 +131,6 @@ proof fn scramble_keeps_apart(a: u32, b: u32, word: u32) {
   scramble_is_linear(a, word, b, word)
   prove ((a ^ b) ^ (word ^ word)) == (a ^ b) by bits
   xor_laws(a, b)
-  xor_laws(scramble(a ^ word), scramble(b ^ word))
 }
 
 proof fn origins_differ(a_id: u8, a: u32, b_id: u8, b: u32) {
