@@ -102,8 +102,8 @@ A search lists what was live when it started. If the program has since freed, re
 block, its entry is stale and doesn't show a leak. So the hunt only calls a block a leak once it has
 freed it, and goes on past any that it can't free.
 
-A block whose header is broken can't be a survivor, since nothing shows when it was made. So the hunt
-also warns of what was unreadable in the whole heap, which may be leaks too.
+A block whose header the search finds broken isn't among the survivors, since nothing shows when it was
+made. So the hunt also warns of what was unreadable in the whole heap, which may be leaks too.
 
 If there may be more survivors than the limit, list them a page at a time. **Take the second mark once,
 before the first page, and give it to every page as `before`.** For each later page, give the last
@@ -193,6 +193,9 @@ Allocating, freeing and resizing take time that's logarithmic in the heap's size
 block moves. They read at most four headers, and each running census adds at most four more. A
 census's table takes 528 bytes of the host's memory for each owner up to the highest that's been used,
 and is made when it starts. After that, a census asks for memory only to list a broken header.
+
+Counting the censuses takes the same time however many there are. Canceling them all frees each one's
+table in that call, which took about 75 ms for 10,000 with the largest tables.
 
 A hand-over takes the same time whatever the size of the heap or the block. It reads one header, and
 each running census adds at most one more.
@@ -317,4 +320,5 @@ and searches, and flipped bits, and try each of a stamp's 56 bits. Scripts run a
 size and one that has used 2^24 stamps, and check that an importer can compare marks and blocks.
 
 The proofs limit how many headers a call reads, and not how long it takes. Nothing checks that calls take
-logarithmic time, or that a hand-over's time doesn't grow with the heap.
+logarithmic time, or that a hand-over's time doesn't grow with the heap. That canceling gives the tables'
+memory back was only measured by hand.
