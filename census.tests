@@ -1,7 +1,7 @@
 // Tests that reach inside the heap. Those of the public calls alone are in tests/.
 
 import ./src/arena { skip_to_stamp }
-import ./tests/helpers { finish }
+import ./tests/helpers { finish, run_search }
 
 test "a census tells older blocks from newer ones as each bit of the stamp comes into use" {
   var heap = Heap.new(1024)
@@ -37,7 +37,7 @@ test "a search lists blocks by age as each bit of the stamp comes into use" {
   skip_to_stamp(edit heap.arena, (1 << each(3..56)) - each(0..3))
   older = heap.allocate(20, 0)
   newer = heap.resize(lowest, 2)
-  report = finish(edit heap, heap.start_search(10, after: beginning))
+  report = run_search(edit heap, after: beginning)
   expect report.survivors()?.oldest.map(found => found.block) == [older, newer]
 }
 
@@ -46,7 +46,7 @@ test "the last stamp works like any other" {
   skip_to_stamp(edit heap.arena, (1 << 56) - 2)
   block = heap.allocate(8, 0)
   cursor = heap.start_census()
-  report = finish(edit heap, heap.start_search(1))
+  report = run_search(edit heap, limit: 1)
   expect report.survivors()?.oldest[0].mark() == heap.mark()
   heap.free(block)
   expect finish(edit heap, cursor).by_owner(0) == Total { blocks: 1, bytes: 8 }

@@ -34,12 +34,12 @@ fn check_extremes(edit heap: Heap) {
 
 // The first header has the longest span there can be, and the second the highest offset.
 fn check_erasures(edit heap: Heap) {
-  heap.memory()[0] ^= 1
+  heap.memory()[0] ^= 1  // This breaks the first header.
   block = heap.allocate(capacity - 32, 0)
   longest = BrokenHeader { at: 0, span: capacity, is_free: true }
   check(finish(edit heap, heap.start_census()).last_erased == longest, "the span is kept")
 
-  heap.memory()[capacity - 1] ^= 1
+  heap.memory()[capacity - 1] ^= 1  // This breaks the last header.
   heap.free(block)
   report = finish(edit heap, heap.start_census())
   highest = BrokenHeader { at: capacity - 16, span: 16, is_free: true }

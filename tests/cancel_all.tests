@@ -1,5 +1,5 @@
 import census { CensusEnded, Heap, Total }
-import ./helpers { finish, take_census }
+import ./helpers { break_header, finish, take_census }
 
 test "a new heap has no census to cancel" {
   var heap = Heap.new(1024)
@@ -53,10 +53,10 @@ test "censuses whose cursors were lost are counted and canceled" {
 
 test "canceling all keeps the count of erased headers, and mends none that's broken" {
   var heap = Heap.new(1024)
-  heap.memory()[0] ^= 1
+  break_header(edit heap, 0)
   _ = heap.start_census()
   _ = heap.allocate(10, 1)
-  heap.memory()[32] ^= 1
+  break_header(edit heap, 32)
   expect heap.cancel_all_censuses() == 1
   report = take_census(edit heap)
   expect report.erased_count == 1 and report.broken_headers.map(header => header.at) == [32]

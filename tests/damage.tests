@@ -1,10 +1,10 @@
 import census { BrokenHeader, Heap, Total }
-import ./helpers { allocate_row, finish, take_census }
+import ./helpers { allocate_row, break_header, finish, take_census }
 
 test "a broken header is reported, and the blocks after it are still counted" {
   var heap = Heap.new(1024)
   _ = allocate_row(edit heap, 3)
-  heap.memory()[32 + each(0..16)] ^= 0x10
+  break_header(edit heap, 32, byte: each(0..16), bit: 4)
   report = take_census(edit heap)
   expect report.broken_headers == [BrokenHeader { at: 32, span: 32, is_free: false }]
   expect report.unreadable() == Total { blocks: 1, bytes: 11 }
@@ -14,7 +14,7 @@ test "a broken header is reported, and the blocks after it are still counted" {
 test "a header with three flipped bits is reported, and its block isn't taken for a newer one" {
   var heap = Heap.new(1024)
   block = heap.allocate(100, 1)
-  for at in [3, 5, 7] { heap.memory()[at] ^= 0x80 }
+  for byte in [3, 5, 7] { break_header(edit heap, 0, byte, bit: 7) }
   expect take_census(edit heap).broken_headers
     == [BrokenHeader { at: 0, span: 128, is_free: false }]
   expect heap.free(block) fails :broken_header
@@ -32,7 +32,7 @@ test "every header is reported when all of memory is wiped" {
 test "a live block with a broken header is refused, and its neighbors still work" {
   var heap = Heap.new(96)
   blocks = allocate_row(edit heap, 3)
-  heap.memory()[32] ^= 1
+  break_header(edit heap, 32)
   expect heap.free(blocks[1]) fails :broken_header
   expect heap.resize(blocks[1], 1) fails :broken_header
   expect heap.bytes(blocks[1]) fails :broken_header
@@ -61,7 +61,7 @@ test "a broken free header is reported before it's overwritten, and its space is
 
 test "a census doesn't mend a header" {
   var heap = Heap.new(1024)
-  heap.memory()[0] ^= 1
+  break_header(edit heap, 0)
   for _ in 0..2 { expect take_census(edit heap).broken_headers.size == 1 }
 }
 
@@ -86,7 +86,7 @@ test "a block that looks like headers inside isn't walked into" {
   blocks = allocate_row(edit heap, 4)
   for block in blocks { heap.free(block) }
   _ = heap.allocate(112, 9)
-  heap.memory()[0] ^= 1
+  break_header(edit heap, 0)
   report = take_census(edit heap)
   expect report.broken_headers == [BrokenHeader { at: 0, span: 128, is_free: false }]
   expect report.unreadable() == report.live
@@ -95,7 +95,7 @@ test "a block that looks like headers inside isn't walked into" {
 test "a large block's broken header is listed once" {
   var heap = Heap.new(1 << 20)
   _ = heap.allocate(100_000, 0)
-  heap.memory()[0] ^= 1
+  break_header(edit heap, 0)
   expect take_census(edit heap).broken_headers
     == [BrokenHeader { at: 0, span: 100_016, is_free: false }]
 }

@@ -1,7 +1,7 @@
 // A call that uses a free block writes over its header. If that was broken, the heap remembers.
 
 import census { Block, BrokenHeader, Heap, OutOfMemory, Report }
-import ./helpers { finish, take_census }
+import ./helpers { break_header, finish, repair_header, take_census }
 
 fn free_header(at: Int, span: Int) -> BrokenHeader { BrokenHeader { at, span, is_free: true } }
 
@@ -23,7 +23,7 @@ fn break_three_gaps(edit heap: Heap) -> Block {
   blocks = List.filled_by(4, _ => heap.allocate(16, 0))
   heap.free(blocks[0])
   heap.free(blocks[2])
-  for at in [0, 64, 128] { heap.memory()[at] ^= 1 }
+  for at in [0, 64, 128] { break_header(edit heap, at) }
   blocks[1]
 }
 
@@ -78,18 +78,19 @@ test "the last header erased is a call's highest, but a later call's though it's
   blocks = [200, 16, 16, 16, 16].map(size => heap.allocate(size, 0))
   heap.free(blocks[0])
   heap.free(blocks[3])
-  for at in [0, 288] { heap.memory()[at] ^= 1 }
+  for at in [0, 288] { break_header(edit heap, at) }
   expect heap.resize(blocks[2], 100).offset() == 16
   expect_damage(take_census(edit heap), [], 2, free_header(288, 32))
 
-  heap.memory()[128] ^= 1
+  break_header(edit heap, 128)
   _ = heap.allocate(0, 0)
   expect_damage(take_census(edit heap), [], 3, free_header(128, 96))
 }
 
 test "a header that's repaired in time isn't counted" {
   var heap = Heap.new(1024)
-  for _ in 0..2 { heap.memory()[0] ^= 1 }
+  break_header(edit heap, 0)
+  repair_header(edit heap, 0)
   _ = heap.allocate(8, 0)
   expect_damage(take_census(edit heap), [], 0, none)
 }

@@ -1,5 +1,8 @@
-import census { Block, BrokenHeader, Heap, Mark, OutOfMemory, Report, Total, WrongHeap }
-import ./helpers { entries_in, finish, handles_in, survivors_in, take_census }
+import census { Block, BrokenHeader, Heap, Mark, OutOfMemory, Total, WrongHeap }
+import ./helpers {
+  break_header, entries_in, finish, handles_in, repair_header, run_search, survivors_in,
+  take_census,
+}
 
 // The headers are at 0, 32 and 160, and the gap's is at 208. Mark m was taken after c was made.
 data Scene { heap: Heap, a: Block, b: Block, c: Block, m: Mark }
@@ -11,10 +14,6 @@ fn Scene.new() -> Scene {
   c = heap.allocate(20, 2)
   m = heap.mark()
   Scene { heap, a, b, c, m }
-}
-
-fn Scene.search(edit self, after: Mark? = none, before: Mark? = none) -> Report {
-  finish(edit @heap, @heap.start_search(10, after, before))
 }
 
 test "a block that's handed over keeps its place and its bytes, and is its new owner's" {
@@ -45,11 +44,11 @@ test "a hand-over makes a block the newest, even to the owner that it has" {
   handed = scene.heap.hand_over(scene.a, 1)
   expect scene.heap.bytes(scene.a) fails :stale
   expect scene.heap.mark() != scene.m
-  report = scene.search()
+  report = run_search(edit scene.heap)
   expect entries_in(report) == [(48, 1, 100), (176, 2, 20), (16, 1, 10)]
   expect handles_in(report).last() == handed
-  expect entries_in(scene.search(after: scene.m)) == [(16, 1, 10)]
-  expect entries_in(scene.search(before: scene.m)) == [(48, 1, 100), (176, 2, 20)]
+  expect entries_in(run_search(edit scene.heap, after: scene.m)) == [(16, 1, 10)]
+  expect entries_in(run_search(edit scene.heap, before: scene.m)) == [(48, 1, 100), (176, 2, 20)]
 }
 
 test "a hand-over works in a full heap" {
@@ -63,13 +62,13 @@ test "a hand-over works in a full heap" {
 
 test "a broken header or another heap's block is refused, and nothing changes" {
   var scene = Scene.new(), other = Heap.new(1024, id: 1)
-  at = 32 + each(0..16)
-  scene.heap.memory()[at] ^= 1
+  byte = each(0..16)
+  break_header(edit scene.heap, 32, byte)
   expect scene.heap.hand_over(scene.b, 2) fails :broken_header
   expect scene.heap.hand_over(other.allocate(10, 1), 2) fails WrongHeap {}
   expect scene.heap.mark() == scene.m
 
-  scene.heap.memory()[at] ^= 1
+  repair_header(edit scene.heap, 32, byte)
   expect scene.heap.bytes(scene.b).size == 100
   expect take_census(edit scene.heap).by_owner(1) == Total { blocks: 2, bytes: 110 }
 }
@@ -77,7 +76,7 @@ test "a broken header or another heap's block is refused, and nothing changes" {
 test "a hand-over erases neither neighbor's broken header" {
   var scene = Scene.new()
   scene.heap.free(scene.b)
-  for at in [32, 208] { scene.heap.memory()[at] ^= 1 }
+  for at in [32, 208] { break_header(edit scene.heap, at) }
   _ = scene.heap.hand_over(scene.c, 1)
   report = take_census(edit scene.heap)
   expect report.by_owner(1) == Total { blocks: 2, bytes: 30 }
@@ -106,7 +105,7 @@ test "a running census still has a block whose header breaks after it's handed o
   var scene = Scene.new()
   cursor = scene.heap.start_census()
   _ = scene.heap.hand_over(scene.b, 2)
-  scene.heap.memory()[32] ^= 1
+  break_header(edit scene.heap, 32)
   report = finish(edit scene.heap, cursor)
   expect report.by_owner(1) == Total { blocks: 2, bytes: 110 } and report.unreadable() == Total {}
   expect report.broken_headers == [BrokenHeader { at: 32, span: 128, is_free: false }]

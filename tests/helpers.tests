@@ -1,4 +1,4 @@
-import census { Block, Cursor, Heap, Report, Survivors }
+import census { Block, Cursor, Heap, Limit, Mark, Owner, Report, SizeClass, Survivors }
 
 // Allocates blocks of 10, 11, 12... bytes for owners 0, 1, 2... Their headers are 32 bytes apart.
 pub fn allocate_row(edit heap: Heap, count: Size) -> List<Block> {
@@ -7,11 +7,34 @@ pub fn allocate_row(edit heap: Heap, count: Size) -> List<Block> {
   List.filled_by(count, index => heap.allocate(10 + index, u8(index)))
 }
 
+// Flips one bit of the header that starts at `at`.
+pub fn break_header(edit heap: Heap, at: Size, byte: Size = 0, bit: Size = 0) {
+  require at % 16 == 0, byte < 16, bit < 8
+
+  heap.memory()[at + byte] ^= u8(1) << bit
+}
+
+// Flips the bit back.
+pub fn repair_header(edit heap: Heap, at: Size, byte: Size = 0) {
+  break_header(edit heap, at, byte)
+}
+
 pub fn finish(edit heap: Heap, cursor: Cursor) -> Report {
   heap.advance(cursor, 1 << 56) else panic("no heap has that many headers")
 }
 
 pub fn take_census(edit heap: Heap) -> Report { finish(edit heap, heap.start_census()) }
+
+pub fn run_search(
+  edit heap: Heap,
+  after: Mark? = none,
+  before: Mark? = none,
+  owner: Owner? = none,
+  class: SizeClass? = none,
+  limit: Limit = 10,
+) -> Report {
+  finish(edit heap, heap.start_search(limit, after, before, owner, class))
+}
 
 pub fn survivors_in(report: Report) -> Survivors {
   report.survivors() else panic("it wasn't a search")
@@ -34,7 +57,7 @@ pub fn leak_with_damage(edit heap: Heap, is_broken: [Bool]) -> List<Text> {
   for size, breaks in is_broken {
     block = heap.allocate(size, 2)
     if breaks {
-      heap.memory()[block.offset() - 1] ^= 1
+      break_header(edit heap, block.offset() - 16, byte: 15)
       count += 1
       bytes += size
     }

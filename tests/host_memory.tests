@@ -3,7 +3,7 @@
 import census { Heap, Report, Total }
 import random
 import sim
-import ./helpers { allocate_row, finish, take_census }
+import ./helpers { allocate_row, break_header, finish, take_census }
 
 test "a census of a million blocks asks for no memory once it has started" {
   set_time_limit(120s)
@@ -64,7 +64,7 @@ fn random_size(edit rng: random.Rng) -> Size { rng.below(1 << rng.below(18)) }
 test "a census that has listed a broken header asks for no more memory until it meets another" {
   var heap = Heap.new(1 << 16)
   for _ in 0..1000 { _ = heap.allocate(1, 0) }
-  heap.memory()[0] ^= 1
+  break_header(edit heap, 0)
   cursor = if each(true, false) { heap.start_census() } else { heap.start_search(1000) }
   expect sim.bytes_allocated(() => { _ = heap.advance(cursor, 1) }) > 0
   expect sim.bytes_allocated(() => { _ = finish(edit heap, cursor) }) == 0
@@ -74,7 +74,7 @@ test "counting erased headers asks for no memory" {
   var heap = Heap.new(1024)
   blocks = allocate_row(edit heap, 6)
   for index in [0, 2, 4] { heap.free(blocks[index]) }
-  for at in [0, 64, 128, 192] { heap.memory()[at] ^= 1 }
+  for at in [0, 64, 128, 192] { break_header(edit heap, at) }
   asked = sim.bytes_allocated(() => {
     _ = heap.allocate(1, 0)
     heap.free(blocks[1])

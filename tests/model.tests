@@ -2,7 +2,7 @@
 
 import census { Block, BrokenHeader, Cursor, Heap, Mark, Report, Survivors, Total }
 import random
-import ./helpers { finish }
+import ./helpers { break_header, finish }
 import ./plain { PlainBlock, PlainHeap, plain_size_class }
 
 // The first number in a step picks one of the live blocks, running censuses or headers.
@@ -225,7 +225,7 @@ fn Pair.flip_bit(edit self, pick: u8, bit: Size) {
   at = boundaries[index]
   if @damage.any(damage => damage.header.at == at) { return }
 
-  @heap.memory()[at + bit / 8] ^= u8(1) << (bit % 8)
+  break_header(edit @heap, at, byte: bit / 8, bit: bit % 8)
   victim = @held.find_where(held => held.plain.start == at).map(found => @held.remove(found).block)
   if victim is some(block) {
     expect @heap.free(block) fails :broken_header

@@ -1,5 +1,5 @@
 import census { Block, Heap, Mark, Total }
-import ./helpers { finish, handles_in, survivors_in, take_census }
+import ./helpers { handles_in, run_search, survivors_in, take_census }
 
 const most_pages = 100
 
@@ -12,7 +12,7 @@ fn page_through<E>(
   before = heap.mark()
   var after: Mark? = none, pages = List<List<Int>>()
   for _ in 0..most_pages {
-    found = survivors_in(finish(edit heap, heap.start_search(limit, after, before)))
+    found = survivors_in(run_search(edit heap, after, before, limit: limit))
     pages.push(found.oldest.map(entry => entry.block.offset()))
     for entry in found.oldest { visit(edit heap, entry.block) }
     after = found.oldest.last()?.mark() else break
@@ -55,7 +55,7 @@ test "paging shows each block once and ends, whatever is done with those listed"
 test "with no second mark, a block that's handed over is on a later page again" {
   var heap = Heap.new(1024)
   _ = heap.allocate(10, 1)
-  listed = survivors_in(finish(edit heap, heap.start_search(1))).oldest[0]
+  listed = survivors_in(run_search(edit heap, limit: 1)).oldest[0]
   handed = heap.hand_over(listed.block, 9)
-  expect handles_in(finish(edit heap, heap.start_search(1, after: listed.mark()))) == [handed]
+  expect handles_in(run_search(edit heap, after: listed.mark(), limit: 1)) == [handed]
 }

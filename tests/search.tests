@@ -1,5 +1,7 @@
 import census { Block, BrokenHeader, Heap, Mark, MarksOutOfOrder, Report, Total, WrongHeap }
-import ./helpers { entries_in, finish, handles_in, survivors_in, take_census }
+import ./helpers {
+  break_header, entries_in, finish, handles_in, run_search, survivors_in, take_census,
+}
 
 // A job ran from mark m to mark n. It made b, d and one more block, which has since been freed.
 data Job { heap: Heap, a: Block, b: Block, d: Block, e: Block, m: Mark, n: Mark }
@@ -17,20 +19,9 @@ fn run_job() -> Job {
   Job { heap, a, b, d, e, m, n }
 }
 
-fn Job.search(
-  edit self,
-  after: Mark? = none,
-  before: Mark? = none,
-  owner: u8? = none,
-  class: census.SizeClass? = none,
-  limit: census.Limit = 10,
-) -> Report {
-  finish(edit @heap, @heap.start_search(limit, after, before, owner, class))
-}
-
 test "a search finds what a job left, and still reports the whole heap" {
   var job = run_job()
-  report = job.search(job.m, job.n)
+  report = run_search(edit job.heap, job.m, job.n)
   expect entries_in(report) == [(48, 2, 100), (224, 2, 30)] and handles_in(report) == [job.b, job.d]
   found = survivors_in(report)
   expect found.oldest[1].mark() == job.n
@@ -47,7 +38,7 @@ test "a search finds what a job left, and still reports the whole heap" {
 test "a listed handle reads and frees its block, and a plain census shows that it wasn't a search" {
   var job = run_job()
   job.heap.bytes(job.b).fill(7)
-  leaked = handles_in(job.search(job.m, job.n))
+  leaked = handles_in(run_search(edit job.heap, job.m, job.n))
   expect job.heap.bytes(leaked[0]) == List.filled(100, u8(7))
   for block in leaked { job.heap.free(block) }
   report = take_census(edit job.heap)
@@ -57,7 +48,7 @@ test "a listed handle reads and frees its block, and a plain census shows that i
 test "a listed handle and its mark belong to their own heap" {
   var heap = Heap.new(1024, id: 255), other = Heap.new(1024)
   block = heap.allocate(1, 0)
-  found = survivors_in(finish(edit heap, heap.start_search(1))).oldest[0]
+  found = survivors_in(run_search(edit heap, limit: 1)).oldest[0]
   expect found.block == block and found.mark() == heap.mark()
   expect other.free(found.block) fails WrongHeap {}
   expect heap.resize(found.block, 2).offset() == 16
@@ -66,12 +57,12 @@ test "a listed handle and its mark belong to their own heap" {
 test "either mark, the owner and the size class may each be left out" {
   var job = run_job()
   searches: List<(Report, List<Block>, Int)> = [
-    (job.search(), [job.a, job.b, job.d, job.e], 180),
-    (job.search(after: job.m), [job.b, job.d, job.e], 170),
-    (job.search(before: job.n), [job.a, job.b, job.d], 140),
-    (job.search(owner: 1), [job.a], 10),
-    (job.search(class: 5), [job.d], 30),
-    (job.search(owner: 2, class: 6), [job.e], 40),
+    (run_search(edit job.heap), [job.a, job.b, job.d, job.e], 180),
+    (run_search(edit job.heap, after: job.m), [job.b, job.d, job.e], 170),
+    (run_search(edit job.heap, before: job.n), [job.a, job.b, job.d], 140),
+    (run_search(edit job.heap, owner: 1), [job.a], 10),
+    (run_search(edit job.heap, class: 5), [job.d], 30),
+    (run_search(edit job.heap, owner: 2, class: 6), [job.e], 40),
   ]
 
   for (report, listed, bytes) in searches {
@@ -96,28 +87,30 @@ test "a survivor that's freed or resized meanwhile is listed as it was, and its 
   expect found.by_size(5) == Total { blocks: 1, bytes: 30 }
   for block in handles_in(report) { expect job.heap.free(block) fails :stale }
 
-  again = job.search(job.m, job.n)
+  again = run_search(edit job.heap, job.m, job.n)
   expect entries_in(again).is_empty() and survivors_in(again).total() == Total {}
-  expect entries_in(job.search(after: job.n)) == [(272, 2, 40), (336, 2, 500), (48, 2, 30)]
+  expect entries_in(run_search(edit job.heap, after: job.n))
+    == [(272, 2, 40), (336, 2, 500), (48, 2, 30)]
 }
 
 test "a resize makes a block the newest, and a limit cuts the list into pages but not the totals" {
   var job = run_job()
   _ = job.heap.resize(job.a, 12)
   expect job.heap.resize(job.b, 2000) fails census.OutOfMemory { size: 2000 }
-  page = job.search(limit: 3)
+  page = run_search(edit job.heap, limit: 3)
   expect handles_in(page) == [job.b, job.d, job.e]
   expect survivors_in(page).total() == Total { blocks: 4, bytes: 182 }
-  expect entries_in(job.search(after: survivors_in(page).oldest[2].mark())) == [(16, 1, 12)]
+  expect entries_in(run_search(edit job.heap, after: survivors_in(page).oldest[2].mark()))
+    == [(16, 1, 12)]
 
-  unlisted = survivors_in(job.search(limit: 0))
+  unlisted = survivors_in(run_search(edit job.heap, limit: 0))
   expect unlisted.oldest.is_empty() and unlisted.total() == Total { blocks: 4, bytes: 182 }
 }
 
 test "a block whose header is broken is reported, and is no survivor" {
   var job = run_job()
-  job.heap.memory()[32 + each(0..16)] ^= 1
-  report = job.search(job.m, job.n)
+  break_header(edit job.heap, 32, byte: each(0..16))
+  report = run_search(edit job.heap, job.m, job.n)
   expect survivors_in(report).total() == Total { blocks: 1, bytes: 30 }
   expect entries_in(report) == [(224, 2, 30)]
   expect report.broken_headers == [BrokenHeader { at: 32, span: 128, is_free: false }]
@@ -126,20 +119,20 @@ test "a block whose header is broken is reported, and is no survivor" {
 
 test "marks that are out of order are refused, and equal ones find nothing" {
   var job = run_job()
-  expect job.search(job.n, job.m) fails MarksOutOfOrder {}
+  expect run_search(edit job.heap, job.n, job.m) fails MarksOutOfOrder {}
   expect "{MarksOutOfOrder {}}" == "the marks are out of order"
-  found = survivors_in(job.search(job.m, job.m))
+  found = survivors_in(run_search(edit job.heap, job.m, job.m))
   expect found.total() == Total {} and found.oldest.is_empty()
 }
 
 test "another heap's mark is refused, ahead of being out of order" {
   var job = run_job()
   x = Heap.new(1024, id: 1).mark()
-  expect job.search(x, job.n) fails WrongHeap {}
-  expect job.search(job.n, x) fails WrongHeap {}
-  expect job.search(x, x) fails WrongHeap {}
-  expect job.search(after: x) fails WrongHeap {}
-  expect job.search(before: x) fails WrongHeap {}
+  expect run_search(edit job.heap, x, job.n) fails WrongHeap {}
+  expect run_search(edit job.heap, job.n, x) fails WrongHeap {}
+  expect run_search(edit job.heap, x, x) fails WrongHeap {}
+  expect run_search(edit job.heap, after: x) fails WrongHeap {}
+  expect run_search(edit job.heap, before: x) fails WrongHeap {}
   expect "{WrongHeap {}}" == "it belongs to another heap"
 }
 

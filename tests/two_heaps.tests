@@ -1,5 +1,5 @@
 import census { BrokenHeader, Heap, Total, WrongHeap }
-import ./helpers { finish, take_census }
+import ./helpers { break_header, finish, take_census }
 
 test "a heap refuses another's block and cursor, though they're in the same place as its own" {
   var a = Heap.new(1024, id: 1), b = Heap.new(1024, id: 2)
@@ -25,7 +25,7 @@ test "a heap refuses another's block and cursor, though they're in the same plac
 test "another heap's block or cursor is refused ahead of any other failure" {
   var a = Heap.new(1024, id: 1 << each(0..8)), b = Heap.new(64)
   _ = b.allocate(8, 0)
-  b.memory()[0] ^= 1
+  break_header(edit b, 0)
 
   // In b, the first is at a broken header, the second at a free one, and the third past the end.
   blocks = [a.allocate(8, 0), a.allocate(100, 0), a.allocate(8, 0)]

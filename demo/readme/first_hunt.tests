@@ -1,6 +1,6 @@
 import census
 import system { FakeLog, FakeStdout }
-import /tests/helpers { leak_with_damage, take_census }
+import /tests/helpers { break_header, leak_with_damage, take_census }
 
 test "the hunt finds the block that leaked" {
   var stdout = FakeStdout.new()
@@ -65,7 +65,7 @@ test "whatever happens to the listed blocks, the hunt frees just the leaks, and 
       :freed => heap.free(block)
       :resized => _ = heap.resize(block, size)
       :handed_over => _ = heap.hand_over(block, 3)
-      :broken => heap.memory()[block.offset() - 1] ^= 1
+      :broken => break_header(edit heap, block.offset() - 16, byte: 15)
     }
 
     expected.push(match fates[size] {
