@@ -1,5 +1,5 @@
 import census { BrokenHeader, Heap, Total }
-import ./helpers { allocate_row, break_header, finish, take_census }
+import ./helpers { allocate_row, break_header, finish, repair_header, take_census }
 
 test "a broken header is reported, and the blocks after it are still counted" {
   var heap = Heap.new(1024)
@@ -98,4 +98,35 @@ test "a large block's broken header is listed once" {
   break_header(edit heap, 0)
   expect take_census(edit heap).broken_headers
     == [BrokenHeader { at: 0, span: 100_016, is_free: false }]
+}
+
+test "a header that breaks behind the cursor is left for the next census" {
+  var heap = Heap.new(1024)
+  for _ in 0..3 { _ = heap.allocate(10, 1) }
+  cursor = heap.start_census()
+  _ = heap.advance(cursor, 2)
+  break_header(edit heap, 0)
+  report = finish(edit heap, cursor)
+  expect report.broken_headers.is_empty() and report.by_owner(1) == Total { blocks: 3, bytes: 30 }
+
+  next = take_census(edit heap)
+  expect next.broken_headers == [BrokenHeader { at: 0, span: 32, is_free: false }]
+  expect next.by_owner(1) == Total { blocks: 2, bytes: 20 }
+  expect next.unreadable() == Total { blocks: 1, bytes: 10 }
+}
+
+test "a header that's repaired behind the cursor stays listed, though its block can be freed" {
+  var heap = Heap.new(1024)
+  block = heap.allocate(10, 1)
+  break_header(edit heap, 0)
+  cursor = heap.start_census()
+  _ = heap.advance(cursor, 1)
+  repair_header(edit heap, 0)
+  heap.free(block)
+  report = finish(edit heap, cursor)
+  expect report.broken_headers == [BrokenHeader { at: 0, span: 32, is_free: false }]
+  expect report.by_owner(1) == Total {} and report.unreadable() == Total { blocks: 1, bytes: 10 }
+
+  next = take_census(edit heap)
+  expect next.live == Total {} and next.broken_headers.is_empty() and next.erased_count == 0
 }

@@ -1,7 +1,7 @@
 // A call that uses a free block writes over its header. If that was broken, the heap remembers.
 
-import census { Block, BrokenHeader, Heap, OutOfMemory, Report }
-import ./helpers { break_header, finish, repair_header, take_census }
+import census { Block, BrokenHeader, Heap, OutOfMemory, Report, Total }
+import ./helpers { break_header, entries_in, finish, repair_header, take_census }
 
 fn free_header(at: Int, span: Int) -> BrokenHeader { BrokenHeader { at, span, is_free: true } }
 
@@ -93,4 +93,32 @@ test "a header that's repaired in time isn't counted" {
   repair_header(edit heap, 0)
   _ = heap.allocate(8, 0)
   expect_damage(take_census(edit heap), [], 0, none)
+}
+
+test "a header that's erased ahead of the cursor is listed before a lower one" {
+  var heap = Heap.new(1024)
+  for _ in 0..4 { _ = heap.allocate(10, 1) }
+  for at in [0, 128] { break_header(edit heap, at) }
+  cursor = heap.start_census()
+  expect heap.allocate(10, 1).offset() == 144
+  lowest = BrokenHeader { at: 0, span: 32, is_free: false }
+  expect_damage(finish(edit heap, cursor), [free_header(128, 896), lowest], 0, none)
+  expect_damage(take_census(edit heap), [lowest], 1, free_header(128, 896))
+}
+
+test "a search lists the headers that a resize and a free erase, and the next census counts them" {
+  var heap = Heap.new(1024)
+  blocks = [100, 10, 10, 10].map(size => heap.allocate(size, 1))
+  heap.free(blocks[0])
+  for at in [0, 224] { break_header(edit heap, at) }
+  cursor = heap.start_search(10)
+  expect heap.resize(blocks[2], 50).offset() == 16
+  heap.free(heap.hand_over(blocks[3], 9))
+  report = finish(edit heap, cursor)
+  expect entries_in(report) == [(144, 1, 10), (176, 1, 10), (208, 1, 10)]
+  expect_damage(report, [free_header(0, 128), free_header(224, 800)], 0, none)
+
+  next = take_census(edit heap)
+  expect next.live == Total { blocks: 2, bytes: 60 }
+  expect_damage(next, [], 2, free_header(224, 800))
 }

@@ -72,6 +72,17 @@ test "either mark, the owner and the size class may each be left out" {
   }
 }
 
+test "owner 0 and size class 0 narrow a search as any others do" {
+  var heap = Heap.new(1024)
+  _ = heap.allocate(0, owner: 0)
+  _ = heap.allocate(0, owner: 1)
+  _ = heap.allocate(5, owner: 0)
+  expect entries_in(run_search(edit heap, owner: 0)) == [(16, 0, 0), (48, 0, 5)]
+  expect entries_in(run_search(edit heap, class: 0)) == [(16, 0, 0), (32, 1, 0)]
+  expect entries_in(run_search(edit heap, owner: 0, class: 0)) == [(16, 0, 0)]
+  expect entries_in(run_search(edit heap, owner: 255)).is_empty()
+}
+
 test "a survivor that's freed or resized meanwhile is listed as it was, and its handle is stale" {
   var job = run_job()
   cursor = job.heap.start_search(10, job.m, job.n)

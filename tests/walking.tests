@@ -101,3 +101,26 @@ test "a cursor is refused once its census has ended, and other censuses go on" {
   expect heap.cancel_census(cursor) fails census.CensusEnded {}
   expect_row(finish(edit heap, later), 2)
 }
+
+test "a free can take a cursor to the end, and then a budget of 0 finishes its census" {
+  var heap = Heap.new(1024)
+  block = heap.allocate(10, 1)
+  cursor = heap.start_census()
+  heap.free(block)
+  expect heap.position(cursor) == 1024
+  report = heap.advance(cursor, 0) else panic("the census had nothing left to read")
+  expect report.live == Total { blocks: 1, bytes: 10 } and report.by_owner(1) == report.live
+  expect heap.census_count() == 0
+}
+
+test "a resize that fails leaves a cursor alone, and one that moves its block takes it past" {
+  var heap = Heap.new(1024)
+  blocks = List.filled_by(2, _ => heap.allocate(10, 1))
+  cursor = heap.start_census()
+  expect heap.resize(blocks[0], 2000) fails census.OutOfMemory { size: 2000 }
+  expect heap.position(cursor) == 0
+  expect heap.resize(blocks[0], 100).offset() == 80
+  expect heap.position(cursor) == 32
+  report = finish(edit heap, cursor)
+  expect report.live == Total { blocks: 2, bytes: 20 } and report.by_owner(1) == report.live
+}
