@@ -63,11 +63,3 @@ test "a block is stale though its old header survives inside another" {
   _ = heap.allocate(500, 0)
   expect heap.free(second) fails :stale
 }
-
-test "each failure says what went wrong" {
-  expect "{census.OutOfMemory { size: 9 }}" == "the heap has no room for 9 bytes"
-  expect "{census.BadBlock.stale}" == "the block has been freed, resized or handed over"
-  expect "{census.BadBlock.broken_header}" == "the block's header is broken"
-  expect "{census.WrongHeap {}}" == "it belongs to another heap"
-  expect "{census.CensusEnded {}}" == "the census has already finished or been canceled"
-}

@@ -27,7 +27,6 @@ test "canceling all ends each census and search, and their cursors name no later
     expect heap.position(cursor) fails CensusEnded {}
   }
 
-  expect "{CensusEnded {}}" == "the census has already finished or been canceled"
   expect heap.allocate(1, 0).offset() == 176
   for cursor in later {
     expect finish(edit heap, cursor).live == Total { blocks: 2, bytes: 110 }

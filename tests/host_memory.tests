@@ -84,9 +84,15 @@ test "counting erased headers asks for no memory" {
   expect asked == 0 and take_census(edit heap).erased_count == 4
 }
 
-test "a plain census asks for no more memory than it did before there were searches" {
+test "a plain census asks for just its table and its place among the running censuses" {
+  // A new heap's table has one owner's row, which is 16 bytes for each of the 33 size classes.
+  table_size = 528
+
+  // This is what one running census takes today. A search's extra state mustn't add to it.
+  place_size = 176
+
   var heap = Heap.new(1024)
-  expect sim.bytes_allocated(() => { _ = heap.start_census() }) <= 704
+  expect sim.bytes_allocated(() => { _ = heap.start_census() }) <= table_size + place_size
 }
 
 test "a search of a million blocks, newest first, asks for no memory once it has started" {

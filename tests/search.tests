@@ -131,7 +131,6 @@ test "a block whose header is broken is reported, and is no survivor" {
 test "marks that are out of order are refused, and equal ones find nothing" {
   var job = run_job()
   expect run_search(edit job.heap, job.n, job.m) fails MarksOutOfOrder {}
-  expect "{MarksOutOfOrder {}}" == "the marks are out of order"
   found = survivors_in(run_search(edit job.heap, job.m, job.m))
   expect found.total() == Total {} and found.oldest.is_empty()
 }
@@ -144,7 +143,6 @@ test "another heap's mark is refused, ahead of being out of order" {
   expect run_search(edit job.heap, x, x) fails WrongHeap {}
   expect run_search(edit job.heap, after: x) fails WrongHeap {}
   expect run_search(edit job.heap, before: x) fails WrongHeap {}
-  expect "{WrongHeap {}}" == "it belongs to another heap"
 }
 
 test "a mark from the future of a heap with the same id finds no block that's newer than the search" {

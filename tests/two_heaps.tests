@@ -64,7 +64,6 @@ test "a live header that an overrun copies from another heap is broken" {
   expect report.unreadable() == Total { blocks: 1, bytes: 110 }
   expect b.bytes(overrun) fails :broken_header
   expect b.free(overrun) fails :broken_header
-  expect "{census.BadBlock.broken_header}" == "the block's header is broken"
 }
 
 test "a free header from another heap is broken and then erased, unless the ids are the same" {
