@@ -1,19 +1,16 @@
 import census
-import system { FakeLog, FakeStdout }
-import /tests/helpers { leak_with_damage, take_census }
+import /tests/helpers { take_census }
+import ./printing { leak_with_damage, printed }
 
 test "the hunt finds the three packets that leaked, in two pages" {
-  var stdout = FakeStdout.new()
-  code = with Console = edit stdout, Log = FakeLog.new() { main() }
-  expect code == 0
-  expect stdout.out.utf8_lossy() == """
+  expect main() == 0
+  expect printed().join("\n") == """
     3 left, of 23 live
       200 bytes at 2032, of owner 1
       200 bytes at 4048, of owner 1
     1 left, of 21 live
       200 bytes at 1360, of owner 1
     0 left, of 20 live
-
     """
 }
 
@@ -24,18 +21,9 @@ test "whichever tick runs out of room, the hunt ends just its own search" {
   end = controller.heap.mark()
   for _ in 0..20 { _ = controller.heap.allocate(0, radio) }
   other = controller.heap.start_census()
-  with Console = FakeStdout.new() {
-    controller.hunt(start, end) catch census.OutOfMemory {}
-  }
-
+  controller.hunt(start, end) catch census.OutOfMemory {}
   expect controller.heap.census_count() == 1
   controller.heap.cancel_census(other)
-}
-
-fn Controller.printed_by_hunt(edit self, start: Mark, end: Mark) -> List<Text> {
-  var stdout = FakeStdout.new()
-  with Console = edit stdout { @hunt(start, end) }
-  stdout.out.utf8_lossy().lines().map(line => copy line)
 }
 
 // The radio frees those in use while the first page is being found, so no later page has them.
@@ -62,7 +50,8 @@ test "whichever blocks are still in use, the hunt frees just the leaks, and expl
 
   // With these, a page takes a tick for each of the four.
   for _ in 0..16 { _ = controller.heap.allocate(0, 3) }
-  expect controller.printed_by_hunt(start, end).filter(line => line.starts_with("  ")) == expected
+  controller.hunt(start, end)
+  expect printed().filter(line => line.starts_with("  ")) == expected
   expect take_census(edit controller.heap).by_owner(2).blocks == 0
 }
 
@@ -72,8 +61,8 @@ test "whichever headers are broken, the hunt frees each leak or warns of it on e
   var controller = Controller { heap: Heap.new(64 * 1024) }
   start = controller.heap.mark()
   warnings = leak_with_damage(edit controller.heap, is_broken)
-  printed = controller.printed_by_hunt(start, controller.heap.mark())
-  pages = printed.filter(line => line.contains(" left, "))
-  expect printed.filter(line => line.contains("unreadable")) == pages.flat_map(_ => warnings)
+  controller.hunt(start, controller.heap.mark())
+  pages = printed().filter(line => line.contains(" left, "))
+  expect printed().filter(line => line.contains("unreadable")) == pages.flat_map(_ => warnings)
   expect take_census(edit controller.heap).by_owner(2).blocks == 0
 }

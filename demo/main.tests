@@ -1,11 +1,9 @@
 import census
-import system { FakeLog, FakeStdout }
+import ./printing { printed }
 
 test "each census shows the heap as it was at the start, and the second finds the overrun" {
-  var stdout = FakeStdout.new()
-  code = with Console = edit stdout, Log = FakeLog.new() { main() }
-  expect code == 0
-  expect stdout.out.utf8_lossy() == """
+  expect main() == 0
+  expect printed().join("\n") == """
     At startup: 796 bytes in 7 blocks
       radio: 240 bytes in 4 blocks
       sensors: 56 bytes in 2 blocks
@@ -22,7 +20,6 @@ test "each census shows the heap as it was at the start, and the second finds th
       sizes under 1024: 1
       broken header at 48
       unreadable: 24 bytes
-
     """
 }
 

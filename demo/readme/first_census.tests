@@ -1,10 +1,9 @@
 import census
-import system { FakeLog, FakeStdout }
+import /demo/printing { printed }
 
 test "the census has the packet at the size that it started with" {
-  var stdout = FakeStdout.new()
-  code = with Console = edit stdout, Log = FakeLog.new() { main() }
-  expect code == 0 and stdout.out.utf8_lossy() == "owner 1 had 100 bytes\n"
+  expect main() == 0
+  expect printed() == ["owner 1 had 100 bytes"]
 }
 
 test "no census is left running after 1,000 allocations that fail" {

@@ -1,11 +1,10 @@
 import census
-import system { FakeLog, FakeStdout }
-import /tests/helpers { break_header, leak_with_damage, take_census }
+import /demo/printing { leak_with_damage, printed }
+import /tests/helpers { break_header, take_census }
 
 test "the hunt finds the block that leaked" {
-  var stdout = FakeStdout.new()
-  code = with Console = edit stdout, Log = FakeLog.new() { main() }
-  expect code == 0 and stdout.out.utf8_lossy() == "blocks left: 1\nowner 2 leaked 30 bytes\n"
+  expect main() == 0
+  expect printed() == ["blocks left: 1", "owner 2 leaked 30 bytes"]
 }
 
 test "however little room there is, the hunt ends just its own search" {
@@ -14,18 +13,9 @@ test "however little room there is, the hunt ends just its own search" {
   var packet = heap.allocate(100, 1)
   other = heap.start_census()
   cursor = heap.start_search(10, after: heap.mark())
-  with Console = FakeStdout.new() {
-    hunt(edit heap, cursor, edit packet) catch census.OutOfMemory { expect capacity < 320 }
-  }
-
+  hunt(edit heap, cursor, edit packet) catch census.OutOfMemory { expect capacity < 320 }
   expect heap.census_count() == 1
   heap.cancel_census(other)
-}
-
-fn printed_by_hunt(edit heap: Heap, cursor: Cursor, edit packet: Block) -> List<Text> {
-  var stdout = FakeStdout.new()
-  with Console = edit stdout { hunt(edit heap, cursor, edit packet) }
-  stdout.out.utf8_lossy().lines().map(line => copy line)
 }
 
 test "a block that's freed just after the search starts isn't a leak, and the hunt goes on" {
@@ -37,7 +27,8 @@ test "a block that's freed just after the search starts isn't a leak, and the hu
   cursor = heap.start_search(10, start, heap.mark())
   heap.free(scratch)
 
-  expect printed_by_hunt(edit heap, cursor, edit packet) == [
+  hunt(edit heap, cursor, edit packet)
+  expect printed() == [
     "blocks left: 2",
     "couldn't free owner 2's 50 bytes: the block has been freed, resized or handed over",
     "owner 2 leaked 30 bytes",
@@ -76,7 +67,8 @@ test "whatever happens to the listed blocks, the hunt frees just the leaks, and 
     })
   }
 
-  expect printed_by_hunt(edit heap, cursor, edit packet) == expected
+  hunt(edit heap, cursor, edit packet)
+  expect printed() == expected
   expect take_census(edit heap).live.blocks == 1 + fates.count(fate => fate is not :leaked | :freed)
 }
 
@@ -90,8 +82,8 @@ test "the hunt warns of a leak whose header an overrun broke" {
   heap.free(scratch)
 
   cursor = heap.start_search(10, start, heap.mark())
-  expect printed_by_hunt(edit heap, cursor, edit packet)
-    == ["blocks left: 0", "1 block of 30 bytes was unreadable and may be a leak"]
+  hunt(edit heap, cursor, edit packet)
+  expect printed() == ["blocks left: 0", "1 block of 30 bytes was unreadable and may be a leak"]
 }
 
 test "whichever headers are broken, the hunt frees each leak or warns of it" (
@@ -102,7 +94,7 @@ test "whichever headers are broken, the hunt frees each leak or warns of it" (
   start = heap.mark()
   warnings = leak_with_damage(edit heap, is_broken)
   cursor = heap.start_search(10, start)
-  printed = printed_by_hunt(edit heap, cursor, edit packet)
-  expect printed.filter(line => line.contains("unreadable")) == warnings
+  hunt(edit heap, cursor, edit packet)
+  expect printed().filter(line => line.contains("unreadable")) == warnings
   expect take_census(edit heap).by_owner(2).blocks == 0
 }
