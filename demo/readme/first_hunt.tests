@@ -1,4 +1,4 @@
-import census
+import census { Block }
 import /demo/printing { leak_with_damage, printed }
 import /tests/helpers { break_header, take_census }
 
@@ -7,15 +7,34 @@ test "the hunt finds the block that leaked" {
   expect printed() == ["blocks left: 1", "owner 2 leaked 30 bytes"]
 }
 
+// Hunts with the same work as `main` does.
+fn hunt_while_resizing(edit heap: Heap, cursor: Cursor, edit packet: Block) {
+  hunt(edit heap, cursor, (edit busy) => { packet = busy.resize(packet, 300) })
+}
+
 test "however little room there is, the hunt ends just its own search" {
   capacity = 16 * each(8..30)
   var heap = Heap.new(capacity)
   var packet = heap.allocate(100, 1)
   other = heap.start_census()
   cursor = heap.start_search(10, after: heap.mark())
-  hunt(edit heap, cursor, edit packet) catch census.OutOfMemory { expect capacity < 320 }
+  hunt_while_resizing(edit heap, cursor, edit packet) catch census.OutOfMemory {
+    expect capacity < 320
+  }
+
   expect heap.census_count() == 1
   heap.cancel_census(other)
+}
+
+type Jammed {}
+
+test "the work's failure is passed on even if the work has canceled the search" {
+  var heap = Heap.new(1024)
+  cursor = heap.start_search(10)
+  expect hunt(edit heap, cursor, (edit busy) => {
+    _ = busy.cancel_all_censuses()
+    fail Jammed {}
+  }) fails Jammed {}
 }
 
 test "a block that's freed just after the search starts isn't a leak, and the hunt goes on" {
@@ -27,7 +46,7 @@ test "a block that's freed just after the search starts isn't a leak, and the hu
   cursor = heap.start_search(10, start, heap.mark())
   heap.free(scratch)
 
-  hunt(edit heap, cursor, edit packet)
+  hunt_while_resizing(edit heap, cursor, edit packet)
   expect printed() == [
     "blocks left: 2",
     "couldn't free owner 2's 50 bytes: the block has been freed, resized or handed over",
@@ -67,7 +86,7 @@ test "whatever happens to the listed blocks, the hunt frees just the leaks, and 
     })
   }
 
-  hunt(edit heap, cursor, edit packet)
+  hunt_while_resizing(edit heap, cursor, edit packet)
   expect printed() == expected
   expect take_census(edit heap).live.blocks == 1 + fates.count(fate => fate is not :leaked | :freed)
 }
@@ -82,7 +101,7 @@ test "the hunt warns of a leak whose header an overrun broke" {
   heap.free(scratch)
 
   cursor = heap.start_search(10, start, heap.mark())
-  hunt(edit heap, cursor, edit packet)
+  hunt_while_resizing(edit heap, cursor, edit packet)
   expect printed() == ["blocks left: 0", "1 block of 30 bytes was unreadable and may be a leak"]
 }
 
@@ -94,7 +113,7 @@ test "whichever headers are broken, the hunt frees each leak or warns of it" (
   start = heap.mark()
   warnings = leak_with_damage(edit heap, is_broken)
   cursor = heap.start_search(10, start)
-  hunt(edit heap, cursor, edit packet)
+  hunt_while_resizing(edit heap, cursor, edit packet)
   expect printed().filter(line => line.contains("unreadable")) == warnings
   expect take_census(edit heap).by_owner(2).blocks == 0
 }
