@@ -4,30 +4,35 @@
 pub module
 
 import ./src/arena { Arena, boundary_is_real, erases_only, take_stamp }
+import ./src/damage { Erasures }
+import ./src/failures
+import ./src/handles
 import ./src/header
 import ./src/layout { Extent, alignment, counts_a_block, counts_a_merge }
 import ./src/ledger { has_no_room, is_between_blocks, is_first_fit, is_in_class, is_resized_to }
-import ./src/report { Erasures }
+import ./src/report
 import ./src/search { Query }
 import ./src/tally
 import ./src/walk { Walk, has_listed_what_was_due, is_census_of, query_of, stays_accurate }
 
 pub type Offset = layout.Offset
 pub type HeapId = header.HeapId
-pub type Block = arena.Block
-pub type Mark = arena.Mark
 pub type Owner = header.Owner
-pub type OutOfMemory = arena.OutOfMemory
-pub type BadBlock = arena.BadBlock
-pub type WrongHeap = arena.WrongHeap
+pub type Block = handles.Block
+pub type Mark = handles.Mark
 pub type Report = report.Report
+pub type BrokenHeader = damage.BrokenHeader
+pub type Total = tally.Total
+pub type SizeClass = tally.SizeClass
 pub type Limit = search.Limit
 pub type Survivor = search.Survivor
 pub type Survivors = search.Survivors
-pub type MarksOutOfOrder = search.MarksOutOfOrder
-pub type Total = tally.Total
-pub type BrokenHeader = report.BrokenHeader
-pub type SizeClass = tally.SizeClass
+
+pub type OutOfMemory = failures.OutOfMemory
+pub type WrongHeap = failures.WrongHeap
+pub type BadBlock = failures.BadBlock
+pub type CensusEnded = failures.CensusEnded
+pub type MarksOutOfOrder = failures.MarksOutOfOrder
 
 pub const size_class_count = tally.size_class_count
 
@@ -43,12 +48,6 @@ pub type Capacity = Int where 16 <= it < 1 << 32
 
 // Names a census until it finishes or is canceled.
 pub type Cursor { heap_id: HeapId, number: Int }
-
-pub data CensusEnded {}
-
-CensusEnded is Shown {
-  fn text(self) -> Text { "the census has already finished or been canceled" }
-}
 
 // `number` is its cursor's.
 type Census { number: Int, walk: Walk }

@@ -5,6 +5,9 @@
 
 part arena_terms, proofs/arena
 
+import ./damage { BrokenHeader, Erasures }
+import ./failures { BadBlock, OutOfMemory, WrongHeap }
+import ./handles { Block, Mark }
 import ./header {
   Header, HeapId, Owner, Stamp, free_stamp, header_size, is_same_outside, other_headers_are_kept,
   span_of, stored_at,
@@ -14,59 +17,7 @@ import ./ledger {
   Ledger, end_of_block, has_distinct_ages, has_no_room, has_room, is_between_blocks, is_first_fit,
   is_resized_to, is_total_of,
 }
-import ./report { BrokenHeader, Erasures }
 import ./tally { Total }
-
-// Names a live block until it's freed, resized or handed over, and nothing after that.
-// The id and the start are narrow, so that a Block takes 16 bytes.
-pub type Block { heap_id: u8, start: u32, internal readonly stamp: Stamp }
-
-Block is Equal
-
-// Returns the same Block as the call that wrote this header did.
-internal fn Block.at(heap_id: HeapId, start: Offset, header: Header) -> Block {
-  Block { heap_id: u8(heap_id), start: u32(start), stamp: header.stamp }
-}
-
-// The block's key in a ledger.
-pub spec fn Block.header_start(self) -> Offset { @start }
-
-// Returns where the block's bytes are in the heap's memory. Its header is the 16 bytes before.
-pub fn Block.offset(self) -> Int { @start + header_size }
-
-// Names a moment in a heap's life, by the stamp that the next block to be made would take.
-pub type Mark { internal readonly heap_id: HeapId, internal readonly next_stamp: Stamp }
-
-Mark is Equal
-
-internal fn Mark.just_after(block: Block) -> Mark {
-  Mark { heap_id: block.heap_id, next_stamp: block.stamp + 1 }
-}
-
-// No free block has room for this many bytes.
-pub data OutOfMemory { size: Size }
-
-OutOfMemory is Shown {
-  fn text(self) -> Text { "the heap has no room for {@size} bytes" }
-}
-
-// A block, a cursor or a mark came from a heap with a different id.
-pub data WrongHeap {}
-
-WrongHeap is Shown {
-  fn text(self) -> Text { "it belongs to another heap" }
-}
-
-pub type BadBlock = stale | broken_header
-
-BadBlock is Shown {
-  fn text(self) -> Text {
-    match self {
-      :stale => "the block has been freed, resized or handed over"
-      :broken_header => "the block's header is broken"
-    }
-  }
-}
 
 // A live block whose header has been checked.
 pub data Located { extent: Extent, header: Header }
@@ -107,7 +58,7 @@ pub fn Arena.new(capacity: Offset, id: HeapId) -> Arena {
 pub fn Arena.mark(self) -> Mark {
   claim result.heap_id == @id, every _, header in @ledger { result.follows(header) }
 
-  Mark { heap_id: @id, next_stamp: @next_stamp }
+  Mark.at(@id, @next_stamp)
 }
 
 // The mark that the arena had when it was new.
@@ -115,7 +66,7 @@ pub fn Arena.beginning(self) -> Mark {
   claim result.heap_id == @id, every _, header in @ledger { not result.follows(header) }
   claim not result.is_later_than(@mark())
 
-  Mark { heap_id: @id, next_stamp: free_stamp + 1 }
+  Mark.at(@id, free_stamp + 1)
 }
 
 // Lends the bytes from `start` up to `end`.
@@ -203,7 +154,7 @@ pub inline fn Arena.place(edit self, gap: Extent, size: Size, owner: Owner) -> B
   proof other_headers_are_kept(@memory, halfway, @id, gap.start, gap.start + header_size)
   proof other_headers_are_kept(@memory, old @memory, @id, gap.start, gap.end)
   @ledger = proof_only(@ledger.with_entry(gap.start, header))
-  Block { heap_id: u8(@id), start: u32(gap.start), stamp }
+  Block.at(@id, gap.start, header)
 }
 
 // Frees a block, and joins it with the free neighbors in `merged`. Its bytes are left as they were.

@@ -119,23 +119,10 @@ pub spec fn Arena.keeps_contents(self, earlier: Arena, from: Int, to: Int, size:
   }
 }
 
-internal spec fn Block.is_from(self, heap_id: HeapId) -> Bool { @heap_id == heap_id }
-
-// Whether a block was made after the other mark was taken, and before this one.
-pub spec fn Mark.is_later_than(self, other: Mark) -> Bool { @next_stamp > other.next_stamp }
-
-// Whether the mark is of `block`'s heap, and `block` was the last to be made before it.
-internal spec fn Mark.is_just_after(self, block: Block) -> Bool {
-  @heap_id == block.heap_id and @next_stamp == block.stamp + 1
-}
-
 // Whether `block`, and no other, was made between an earlier arena's mark and this one's.
 pub spec fn Arena.has_made(self, earlier: Arena, block: Block) -> Bool {
   block.stamp == earlier.mark().next_stamp and @mark().is_just_after(block)
 }
-
-// Whether the block with this header was made before the mark was taken.
-internal spec fn Mark.follows(self, header: Header) -> Bool { header.stamp < @next_stamp }
 
 // Whether `block` came from a heap with this one's id.
 pub spec fn Arena.owns(self, block: Block) -> Bool { block.heap_id == @id }

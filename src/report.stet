@@ -1,21 +1,11 @@
 // What a census found.
 
+import ./damage { BrokenHeader, Erasures }
 import ./header { Header, Owner }
 import ./layout { Offset }
 import ./ledger { Ledger, is_in_class, is_total_where }
 import ./search { Query, Survivors }
 import ./tally { SizeClass, Tally, Total }
-
-// `at` is where the header starts in the heap's memory, and `span` is how far it is to the next.
-pub data BrokenHeader { at: Offset, span: Int, is_free: Bool }
-
-// The broken headers of free blocks that a heap has overwritten or merged away: how many, and the
-// latest. Of several in one call, that's the highest.
-pub data Erasures { count: Int = 0, last: BrokenHeader? = none }
-
-pub fn Erasures.followed_by(self, header: BrokenHeader) -> Erasures {
-  Erasures { count: @count + 1, last: header }
-}
 
 pub type Report {
   pub readonly live: Total,  // All that was live when the census started.

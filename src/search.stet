@@ -5,17 +5,12 @@
 
 part search_terms
 
-import ./arena { Block, Mark, WrongHeap }
+import ./failures { MarksOutOfOrder, WrongHeap }
+import ./handles { Block, Mark }
 import ./header { Header, HeapId, Owner, Stamp }
 import ./layout { Offset }
 import ./ledger { Ledger, is_in_class, is_total_of, is_total_where }
 import ./tally { SizeClass, Tally, Total, size_class }
-
-pub data MarksOutOfOrder {}
-
-MarksOutOfOrder is Shown {
-  fn text(self) -> Text { "the marks are out of order" }
-}
 
 // The most survivors that a search lists.
 pub type Limit = Int where 0 <= it <= 1000

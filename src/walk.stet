@@ -7,10 +7,11 @@
 part walk_terms, proofs/walk
 
 import ./arena { Arena }
+import ./damage { BrokenHeader, Erasures }
 import ./header { Header, Stamp }
 import ./layout { Extent, Offset, fewer_blocks_later, one_block_less }
 import ./ledger { Ledger, is_total_of }
-import ./report { BrokenHeader, Erasures, Report }
+import ./report { Report }
 import ./search { Query }
 
 pub type Walk {
