@@ -10,10 +10,10 @@ import ./src/handles
 import ./src/header
 import ./src/layout { Extent, alignment, counts_a_block, counts_a_merge }
 import ./src/ledger { has_no_room, is_between_blocks, is_first_fit, is_in_class, is_resized_to }
-import ./src/report
+import ./src/report { query_of }
 import ./src/search { Query }
 import ./src/tally
-import ./src/walk { Walk, has_listed_what_was_due, is_census_of, query_of, stays_accurate }
+import ./src/walk { Walk, has_listed_what_was_due, is_census_of, stays_accurate }
 
 pub type Offset = layout.Offset
 pub type HeapId = header.HeapId
@@ -301,7 +301,7 @@ pub fn Heap.start_census(edit self) -> Cursor {
   claim header.Header.read never called
   claim @has_just_started(old self, result, none)
 
-  @add_census(Walk.start(@arena))
+  @add_census(Walk.start(@arena, query: none))
 }
 
 // Starts a census that also looks for survivors: the blocks that are live now, were made between
@@ -339,7 +339,7 @@ pub fn Heap.start_search(
   }
 
   query.check(@arena.id)
-  @add_census(Walk.start_search(@arena, query))
+  @add_census(Walk.start(@arena, query))
 }
 
 // Reads at most `budget` headers. If that finishes the census, it returns the report.
@@ -364,7 +364,7 @@ pub fn Heap.advance(edit self, cursor: Cursor, budget: Size) -> Report?
   claim if succeeds and (old self).walk_of(cursor) is some(was) {
     if result is some(report) {
       @walk_of(cursor) is none
-        and query_of(report) == was.query()
+        and query_of(report) == query_of(was.report)
         and report.erased_count == was.erased().count
         and report.last_erased == was.erased().last
         and has_listed_what_was_due(report, was, @arena)
@@ -488,7 +488,7 @@ spec fn Heap.has_just_started(self, earlier: Heap, cursor: Cursor, query: Query?
     and @census_count() == earlier.census_count() + 1
     and @walk_of(cursor) is some(walk)
     and identical(walk.live_at_start, @arena.ledger)
-    and walk.query() == query
+    and query_of(walk.report) == query
     and walk.erased() == @arena.erased
     and every at: Offset {
       walk.times_due(@arena, at) == Int(@arena.is_broken(at))

@@ -6,8 +6,9 @@ import ./census {
 import ./src/arena { contents_are_no_header }
 import ./src/header { copies_are_noticed }
 import ./src/ledger { Ledger, is_in_class, is_total_of, is_total_where }
+import ./src/report { query_of }
 import ./src/search { Query, has_entry_at }
-import ./src/walk { counted_all, found_all, is_census_of, is_search_of, query_of }
+import ./src/walk { counted_all, found_all, is_census_of, is_search_of }
 
 // `bytes` lends exactly the bytes of a live block, and refuses any other.
 pub fn read_block(heap: Heap, block: Block) -> List<u8> {

@@ -16,7 +16,7 @@ pub type Report {
   pub readonly last_erased: BrokenHeader?,
 
   tally: Tally,
-  search: Box<Survivors>? = none,  // It's boxed so that a plain census doesn't carry its size.
+  search: Box<Survivors>?,  // It's boxed so that a plain census doesn't carry its size.
 }
 
 internal spec fn Report.counted_blocks(self) -> Ledger { @tally.blocks }
@@ -25,8 +25,9 @@ internal spec fn Report.erased(self) -> Erasures {
   Erasures { count: @erased_count, last: @last_erased }
 }
 
-// What it looks for, if it's a search's.
-internal spec fn Report.query(self) -> Query? { (try @search).value.sought() }
+// What a report's search looks for, or none if it's a plain census's. This isn't a method, since
+// one that the heap's claims could call would be public to the package's users too.
+pub spec fn query_of(report: Report) -> Query? { (try report.search).value.query }
 
 // Whether its table has room for just this many owners, and so has its survivors' if it has any.
 pub spec fn Report.has_rows(self, count: Int) -> Bool {
@@ -39,28 +40,24 @@ pub spec fn Report.is_tallied(self) -> Bool {
   @tally.is_tallied() and if @search is some(search) { search.value.is_drawn_from(@tally.blocks) }
 }
 
-internal fn Report.new(live: Total, erased: Erasures, highest_owner: Owner) -> Report {
-  claim result.live == live,
-    result.erased() == erased,
-    result.broken_headers.is_empty(),
-    result.has_rows(highest_owner + 1)
-  claim result.counted_blocks().is_empty(), result.is_tallied(), result.query() is none
+// With a query, it's a search's report.
+internal fn Report.new(
+  live: Total,
+  erased: Erasures,
+  highest_owner: Owner,
+  query: Query?,
+) -> Report {
+  claim result.live == live, result.erased() == erased, query_of(result) == query
+  claim result.broken_headers.is_empty(), result.has_rows(highest_owner + 1)
+  claim result.counted_blocks().is_empty(), result.is_tallied()
 
   Report {
     live,
     erased_count: erased.count,
     last_erased: erased.last,
     tally: Tally.new(highest_owner),
+    search: query.map(asked => Box.of(Survivors.new(asked, highest_owner))),
   }
-}
-
-// Makes this a search's report. It has to be called before any block is counted.
-internal fn Report.look_for(edit self, query: Query, highest_owner: Owner) {
-  claim @query() == query
-  claim if (old self).is_tallied() and @counted_blocks().is_empty() { @is_tallied() }
-  claim if (old self).has_rows(highest_owner + 1) { @has_rows(highest_owner + 1) }
-
-  @search = Box.of(Survivors.new(query, highest_owner))
 }
 
 internal fn Report.count(edit self, at: Offset, header: Header) {
@@ -70,7 +67,7 @@ internal fn Report.count(edit self, at: Offset, header: Header) {
     if (old self).has_rows(rows) and header.owner < rows { @has_rows(rows) }
   }
 
-  claim @query() == (old self).query()
+  claim query_of(self) == query_of(old self)
 
   if edit @search is some(search) { search.value.consider(at, header, @tally.blocks) }
   @tally.count(at, header)

@@ -3,7 +3,7 @@ fn Report.count_block(edit self, owner: Owner, size: u32) {
 }
 
 test "blocks add up by owner, by size and by both" {
-  var report = Report.new(Total { blocks: 5, bytes: 1000 }, Erasures {}, 255)
+  var report = Report.new(Total { blocks: 5, bytes: 1000 }, Erasures {}, 255, query: none)
   report.count_block(0, 0)
   report.count_block(0, 100)
   report.count_block(255, 64)
@@ -17,7 +17,8 @@ test "blocks add up by owner, by size and by both" {
 }
 
 test "the largest class of one owner isn't mixed with the smallest of the next" {
-  var report = Report.new(Total { blocks: 1, bytes: 0xffff_ffff }, Erasures {}, each(0, 3, 4))
+  var report =
+    Report.new(Total { blocks: 1, bytes: 0xffff_ffff }, Erasures {}, each(0, 3, 4), query: none)
   report.count_block(3, 0xffff_ffff)
   expect report.by_owner(3) == report.live and report.by_size(32) == report.live
   expect report.by_owner(4) == Total {}

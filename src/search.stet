@@ -44,14 +44,14 @@ pub fn Survivor.mark(self) -> Mark {
 
 // The blocks that were live when a search started, and that match its query.
 pub type Survivors {
-  query: Query,
+  internal readonly query: Query,
   tally: Tally,
   pub readonly oldest: List<Survivor>,  // Oldest first, and as many as the limit allows.
 }
 
 // It takes all of its memory here.
 internal fn Survivors.new(query: Query, highest_owner: Owner) -> Survivors {
-  claim result.sought() == query, result.row_count() == highest_owner + 1
+  claim result.query == query, result.row_count() == highest_owner + 1
   claim result.is_drawn_from(SpecMap())
 
   var oldest = List<Survivor>()
@@ -61,7 +61,7 @@ internal fn Survivors.new(query: Query, highest_owner: Owner) -> Survivors {
 
 // Takes note of a block that the census has counted, if it's a survivor. `seen` is those before it.
 internal fn Survivors.consider(edit self, at: Offset, header: Header, seen: ProofOnly<Ledger>) {
-  claim @sought() == (old self).sought()
+  claim @query == old @query
   claim if header.owner < (old self).row_count() { @row_count() == (old self).row_count() }
   claim if (old self).is_drawn_from(seen) and not seen.has(at) {
     @is_drawn_from(seen.with_entry(at, header))

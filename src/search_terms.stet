@@ -14,7 +14,6 @@ pub spec fn Query.wants(self, header: Header) -> Bool {
     and if @class is some(class) { is_in_class(header.size, class) }
 }
 
-internal spec fn Survivors.sought(self) -> Query { @query }
 internal spec fn Survivors.counted_blocks(self) -> Ledger { @tally.blocks }
 internal spec fn Survivors.row_count(self) -> Int { @tally.row_count() }
 internal spec fn Survivors.is_tallied(self) -> Bool { @tally.is_tallied() }

@@ -11,7 +11,7 @@ import ./damage { BrokenHeader, Erasures }
 import ./header { Header, Stamp }
 import ./layout { Extent, Offset, fewer_blocks_later, one_block_less }
 import ./ledger { Ledger, is_total_of }
-import ./report { Report }
+import ./report { Report, query_of }
 import ./search { Query }
 
 pub type Walk {
@@ -22,7 +22,7 @@ pub type Walk {
 
   // The highest header when the walk started. Stopping there keeps it from chasing a growing heap.
   last_header: u32,
-  report: Report,
+  pub readonly report: Report,
 
   // The rest is only kept in proofs.
   first_row_count: ProofOnly<Size>,
@@ -30,31 +30,21 @@ pub type Walk {
   unread: ProofOnly<Ledger>,  // The part of `live_at_start` whose headers are still to be read.
 }
 
-pub fn Walk.start(arena: Arena) -> Walk {
+// With a query, it's a search.
+pub fn Walk.start(arena: Arena, query: Query?) -> Walk {
   claim result.is_on_boundary(arena), identical(result.live_at_start, arena.ledger)
   claim if arena.is_sound() { result.is_accurate(arena) }
   claim result.has_met_no_damage(), result.covers(arena), result.erased() == arena.erased
-  claim result.query() is none
+  claim query_of(result.report) == query
 
   Walk {
     first_new_stamp: arena.next_stamp,
     last_header: u32(arena.layout.start_before(arena.layout.capacity)),
-    report: Report.new(arena.live, arena.erased, arena.highest_owner),
+    report: Report.new(arena.live, arena.erased, arena.highest_owner, query),
     live_at_start: proof_only(arena.ledger),
     first_row_count: proof_only(Int(arena.highest_owner) + 1),
     unread: proof_only(arena.ledger),
   }
-}
-
-pub fn Walk.start_search(arena: Arena, query: Query) -> Walk {
-  claim result.is_on_boundary(arena), identical(result.live_at_start, arena.ledger)
-  claim if arena.is_sound() { result.is_accurate(arena) }
-  claim result.has_met_no_damage(), result.covers(arena), result.erased() == arena.erased
-  claim result.query() == query
-
-  var walk = Walk.start(arena)
-  walk.report.look_for(query, arena.highest_owner)
-  walk
 }
 
 pub fn Walk.is_done(self) -> Bool { @position > @last_header }
@@ -62,7 +52,7 @@ pub fn Walk.is_done(self) -> Bool { @position > @last_header }
 pub fn Walk.into_report(take self) -> Report {
   claim if @is_consistent() and @is_done() { is_census_of(result, @live_at_start) }
   claim result.broken_headers == @broken_headers(), result.erased() == @erased()
-  claim result.query() == @query()
+  claim query_of(result) == query_of(@report)
 
   take @report
 }

@@ -27,9 +27,6 @@ pub spec fn is_search_of(report: Report, live: Ledger, query: Query) -> Bool {
     and query.lists(counted, found.oldest)
 }
 
-// What a report's search looked for, or none if it was a plain census.
-pub spec fn query_of(report: Report) -> Query? { report.query() }
-
 spec fn lists_as_broken(report: Report, at: Offset) -> Bool {
   any header in report.broken_headers { header.at == at and not header.is_free }
 }
@@ -80,7 +77,7 @@ pub spec fn Walk.continues(self, earlier: Walk) -> Bool {
     and @first_new_stamp == earlier.first_new_stamp
     and @first_row_count == earlier.first_row_count
     and @erased() == earlier.erased()
-    and @query() == earlier.query()
+    and query_of(@report) == query_of(earlier.report)
 }
 
 // Whether every header in the arena is between the cursor and where the walk will stop.
@@ -92,7 +89,6 @@ pub spec fn Walk.covers(self, arena: Arena) -> Bool {
 
 pub spec fn Walk.will_reach(self, at: Offset) -> Bool { at <= @last_header }
 pub spec fn Walk.erased(self) -> Erasures { @report.erased() }
-pub spec fn Walk.query(self) -> Query? { @report.query() }
 pub spec fn Walk.broken_headers(self) -> [BrokenHeader] { @report.broken_headers }
 pub spec fn Walk.has_met_no_damage(self) -> Bool { @broken_headers().is_empty() }
 
