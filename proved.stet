@@ -5,7 +5,9 @@ import ./census {
 }
 import ./src/arena { contents_are_no_header }
 import ./src/header { copies_are_noticed }
-import ./src/ledger { Ledger, is_in_class, is_total_of, is_total_where }
+import ./src/ledger {
+  Ledger, is_total_by_owner, is_total_by_owner_and_size, is_total_by_size, is_total_of,
+}
 import ./src/report { query_of }
 import ./src/search { Query, has_entry_at }
 import ./src/walk { counted_all, found_all, is_census_of, is_search_of }
@@ -77,13 +79,9 @@ pub proof fn headers_keep_to_their_heap(writer: Heap, reader: Heap, at: Offset) 
 pub proof fn totals_are_exact(report: Report, live: Ledger, owner: Owner, class: SizeClass) {
   require is_census_of(report, live), report.broken_headers.is_empty()
   claim is_total_of(report.live, live), report.unreadable() == Total {}
-  claim is_total_where(report.by_owner(owner), live, header => header.owner == owner)
-  claim is_total_where(report.by_size(class), live, header => is_in_class(header.size, class))
-  claim is_total_where(
-    report.by_owner_and_size(owner, class),
-    live,
-    header => header.owner == owner and is_in_class(header.size, class),
-  )
+  claim is_total_by_owner(report.by_owner(owner), live, owner)
+  claim is_total_by_size(report.by_size(class), live, class)
+  claim is_total_by_owner_and_size(report.by_owner_and_size(owner, class), live, owner, class)
 
   counted_all(report, live)
 }
@@ -113,13 +111,9 @@ pub proof fn survivors_are_exact(
   claim report.survivors() is some(found)
     and query.lists(survivors, found.oldest)
     and is_total_of(found.total(), survivors)
-    and is_total_where(found.by_owner(owner), survivors, header => header.owner == owner)
-    and is_total_where(found.by_size(class), survivors, header => is_in_class(header.size, class))
-    and is_total_where(
-      found.by_owner_and_size(owner, class),
-      survivors,
-      header => header.owner == owner and is_in_class(header.size, class),
-    )
+    and is_total_by_owner(found.by_owner(owner), survivors, owner)
+    and is_total_by_size(found.by_size(class), survivors, class)
+    and is_total_by_owner_and_size(found.by_owner_and_size(owner, class), survivors, owner, class)
 
   found_all(report, live, query, survivors)
 }

@@ -3,7 +3,7 @@
 // A ledger is the plainest account of a heap: the live blocks, by where their headers start. It
 // knows nothing of bitmaps or free blocks.
 
-import ./header { Header }
+import ./header { Header, Owner }
 import ./layout { Offset }
 import ./tally { SizeClass, Total }
 
@@ -66,6 +66,23 @@ pub spec fn is_total_where(total: Total, ledger: Ledger, is_chosen: fn(Header) -
   total.blocks == entries.sum(entry => if is_chosen(entry.value) { 1 } else { 0 })
     and total.bytes
       == entries.sum(entry => if is_chosen(entry.value) { Int(entry.value.size) } else { 0 })
+}
+
+pub spec fn is_total_by_owner(total: Total, ledger: Ledger, owner: Owner) -> Bool {
+  is_total_where(total, ledger, header => header.owner == owner)
+}
+
+pub spec fn is_total_by_size(total: Total, ledger: Ledger, class: SizeClass) -> Bool {
+  is_total_where(total, ledger, header => is_in_class(header.size, class))
+}
+
+pub spec fn is_total_by_owner_and_size(
+  total: Total,
+  ledger: Ledger,
+  owner: Owner,
+  class: SizeClass,
+) -> Bool {
+  is_total_where(total, ledger, header => header.owner == owner and is_in_class(header.size, class))
 }
 
 // Class 0 is for empty blocks, and class k is for sizes from 2^(k - 1) to 2^k - 1.

@@ -3,7 +3,7 @@
 import ./damage { BrokenHeader, Erasures }
 import ./header { Header, Owner }
 import ./layout { Offset }
-import ./ledger { Ledger, is_in_class, is_total_where }
+import ./ledger { Ledger, is_total_by_owner, is_total_by_owner_and_size, is_total_by_size }
 import ./search { Query, Survivors }
 import ./tally { SizeClass, Tally, Total }
 
@@ -80,28 +80,20 @@ pub fn Report.survivors(self) -> read Survivors? { (try @search).value }
 
 pub fn Report.by_owner_and_size(self, owner: Owner, class: SizeClass) -> Total {
   claim if @is_tallied() {
-    is_total_where(
-      result,
-      @counted_blocks(),
-      header => header.owner == owner and is_in_class(header.size, class),
-    )
+    is_total_by_owner_and_size(result, @counted_blocks(), owner, class)
   }
 
   @tally.by_owner_and_size(owner, class)
 }
 
 pub fn Report.by_owner(self, owner: Owner) -> Total {
-  claim if @is_tallied() {
-    is_total_where(result, @counted_blocks(), header => header.owner == owner)
-  }
+  claim if @is_tallied() { is_total_by_owner(result, @counted_blocks(), owner) }
 
   @tally.by_owner(owner)
 }
 
 pub fn Report.by_size(self, class: SizeClass) -> Total {
-  claim if @is_tallied() {
-    is_total_where(result, @counted_blocks(), header => is_in_class(header.size, class))
-  }
+  claim if @is_tallied() { is_total_by_size(result, @counted_blocks(), class) }
 
   @tally.by_size(class)
 }

@@ -9,7 +9,9 @@ import ./failures { MarksOutOfOrder, WrongHeap }
 import ./handles { Block, Mark }
 import ./header { Header, HeapId, Owner, Stamp }
 import ./layout { Offset }
-import ./ledger { Ledger, is_in_class, is_total_of, is_total_where }
+import ./ledger {
+  Ledger, is_in_class, is_total_by_owner, is_total_by_owner_and_size, is_total_by_size, is_total_of,
+}
 import ./tally { SizeClass, Tally, Total, size_class }
 
 // The most survivors that a search lists.
@@ -116,28 +118,20 @@ pub fn Survivors.total(self) -> Total {
 }
 
 pub fn Survivors.by_owner(self, owner: Owner) -> Total {
-  claim if @is_tallied() {
-    is_total_where(result, @counted_blocks(), header => header.owner == owner)
-  }
+  claim if @is_tallied() { is_total_by_owner(result, @counted_blocks(), owner) }
 
   @tally.by_owner(owner)
 }
 
 pub fn Survivors.by_size(self, class: SizeClass) -> Total {
-  claim if @is_tallied() {
-    is_total_where(result, @counted_blocks(), header => is_in_class(header.size, class))
-  }
+  claim if @is_tallied() { is_total_by_size(result, @counted_blocks(), class) }
 
   @tally.by_size(class)
 }
 
 pub fn Survivors.by_owner_and_size(self, owner: Owner, class: SizeClass) -> Total {
   claim if @is_tallied() {
-    is_total_where(
-      result,
-      @counted_blocks(),
-      header => header.owner == owner and is_in_class(header.size, class),
-    )
+    is_total_by_owner_and_size(result, @counted_blocks(), owner, class)
   }
 
   @tally.by_owner_and_size(owner, class)

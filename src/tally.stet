@@ -2,7 +2,10 @@
 
 import ./header { Header, Owner }
 import ./layout { Offset }
-import ./ledger { Ledger, is_in_class, is_total_of, is_total_where }
+import ./ledger {
+  Ledger, is_in_class, is_total_by_owner, is_total_by_owner_and_size, is_total_by_size, is_total_of,
+  is_total_where,
+}
 
 pub const size_class_count = 33
 
@@ -42,11 +45,7 @@ pub spec fn Tally.is_tallied(self) -> Bool {
     and @rows.size <= 256
     and every owner: Owner {
       every class: SizeClass {
-        is_total_where(
-          @cell(owner, class),
-          @blocks,
-          header => header.owner == owner and is_in_class(header.size, class),
-        )
+        is_total_by_owner_and_size(@cell(owner, class), @blocks, owner, class)
       }
     }
 }
@@ -82,21 +81,13 @@ pub fn Tally.count(edit self, at: Offset, header: Header) {
 }
 
 pub fn Tally.by_owner_and_size(self, owner: Owner, class: SizeClass) -> Total {
-  claim if @is_tallied() {
-    is_total_where(
-      result,
-      @blocks,
-      header => header.owner == owner and is_in_class(header.size, class),
-    )
-  }
+  claim if @is_tallied() { is_total_by_owner_and_size(result, @blocks, owner, class) }
 
   if owner < @rows.size { @rows[owner].by_size[class] } else { Total {} }
 }
 
 pub fn Tally.by_owner(self, owner: Owner) -> Total {
-  claim if @is_tallied() {
-    is_total_where(result, @blocks, header => header.owner == owner)
-  }
+  claim if @is_tallied() { is_total_by_owner(result, @blocks, owner) }
 
   var sum = Total {}
   for class in 0..size_class_count {
@@ -115,9 +106,7 @@ pub fn Tally.by_owner(self, owner: Owner) -> Total {
 }
 
 pub fn Tally.by_size(self, class: SizeClass) -> Total {
-  claim if @is_tallied() {
-    is_total_where(result, @blocks, header => is_in_class(header.size, class))
-  }
+  claim if @is_tallied() { is_total_by_size(result, @blocks, class) }
 
   var sum = Total {}
   for owner, row in @rows {
