@@ -41,7 +41,7 @@ pub spec fn Report.is_tallied(self) -> Bool {
 }
 
 // With a query, it's a search's report.
-internal fn Report.new(
+internal inline fn Report.new(
   live: Total,
   erased: Erasures,
   highest_owner: Owner,

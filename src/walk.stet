@@ -30,8 +30,9 @@ pub type Walk {
   unread: ProofOnly<Ledger>,  // The part of `live_at_start` whose headers are still to be read.
 }
 
-// With a query, it's a search.
-pub fn Walk.start(arena: Arena, query: Query?) -> Walk {
+// With a query, it's a search. This and `Report.new` are inline so that a plain census doesn't pay
+// for passing one along.
+pub inline fn Walk.start(arena: Arena, query: Query?) -> Walk {
   claim result.is_on_boundary(arena), identical(result.live_at_start, arena.ledger)
   claim if arena.is_sound() { result.is_accurate(arena) }
   claim result.has_met_no_damage(), result.covers(arena), result.erased() == arena.erased
