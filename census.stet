@@ -3,7 +3,7 @@
 
 pub module
 
-import ./src/arena { Arena, boundary_is_real, erases_only, take_stamp }
+import ./src/arena { Arena, boundary_is_real, take_stamp }
 import ./src/damage { Erasures }
 import ./src/failures
 import ./src/handles
@@ -146,12 +146,10 @@ pub fn Heap.allocate(edit self, size: Size, owner: Owner) -> Block fails OutOfMe
   gap = @arena.find_gap(size)
   proof counts_a_block(was.layout, gap)
   @settle(gap)
-  @arena.count_erasure(gap)
-  block = @arena.place(gap, size, owner)
-  proof erases_only(was, @arena, gap.start, gap.start, gap.start, was.memory.size)
-  block
+  @arena.allocate(gap, size, owner)
 }
 
+// Frees a block, and merges it with any free neighbors.
 pub fn Heap.free(edit self, block: Block) fails WrongHeap | BadBlock {
   spec was = old @arena
   spec others = was.ledger.without(block.header_start())
@@ -169,9 +167,7 @@ pub fn Heap.free(edit self, block: Block) fails WrongHeap | BadBlock {
   merged = @arena.layout.with_free_neighbors(found.extent)
   proof counts_a_merge(was.layout, found.extent, merged)
   @settle(merged)
-  @arena.count_merge_erasures(found.extent, merged)
-  @arena.release(found, merged)
-  proof erases_only(was, @arena, merged.start, found.extent.end, merged.start, was.memory.size)
+  @arena.free(found, merged)
 }
 
 // Changes a block's size, and keeps its owner and as many of its bytes as fit. It moves only if it
@@ -269,9 +265,7 @@ pub fn Heap.hand_over(edit self, block: Block, owner: Owner) -> Block fails Wron
   found = @arena.locate(block)
   proof counts_a_block(was.layout, found.extent)
   @settle(found.extent)
-  handed = @arena.hand_over(found, owner)
-  proof erases_only(was, @arena, at, at, at, was.memory.size)
-  handed
+  @arena.hand_over(found, owner)
 }
 
 // Returns a block's bytes, to read or to change in place.

@@ -1,7 +1,8 @@
 // The allocator: a run of bytes, the headers in it, and the layout that says where they are.
 //
 // It knows nothing about censuses. Each change is planned by a method that only reads, and then
-// made by another, so that the heap can warn its censuses in between.
+// made by another, so that the heap can warn its censuses in between. The changes are `allocate`,
+// `free`, `resize` and `hand_over`, and each counts the broken headers that it erases.
 
 part arena_terms, proofs/arena
 
@@ -111,73 +112,6 @@ pub inline fn Arena.find_gap(self, size: Size) -> Extent fails OutOfMemory {
   gap else fail OutOfMemory { size }
 }
 
-// Counts a gap's header if it's broken. This has to be called just before the header is overwritten
-// or merged away, and for one call's gaps, from the lowest up.
-pub inline fn Arena.count_erasure(edit self, gap: Extent) {
-  if @header_of(gap) is none {
-    @erased = @erased.followed_by(BrokenHeader { at: gap.start, span: gap.size(), is_free: true })
-  }
-}
-
-// The same, for the gaps that `block` is about to be merged with.
-pub inline fn Arena.count_merge_erasures(edit self, block: Extent, merged: Extent) {
-  if merged.start < block.start {
-    @count_erasure(Extent { start: merged.start, end: block.start })
-  }
-
-  if block.end < merged.end { @count_erasure(Extent { start: block.end, end: merged.end }) }
-}
-
-// Puts a new block at the start of a free one.
-pub inline fn Arena.place(edit self, gap: Extent, size: Size, owner: Owner) -> Block {
-  proved require @layout.is_gap(gap), @layout.has_merged_gaps_except(gap.start)
-  proved require span_of(size) <= gap.size()
-  claim @layout.is_same_outside(old @layout, gap), @layout.is_boundary(gap.start)
-  claim @layout.has_merged_gaps(), result.start == gap.start
-  claim @has_added(old self, old @ledger, result, size, owner), @has_no_new_damage(old self)
-  claim @keeps_bytes(old self, old @ledger), @keeps_contents(old self, gap.start, gap.start, size)
-  claim @has_rewritten(old self, gap)
-  claim never panics except [take_stamp, Total.plus]
-
-  span = span_of(size)
-  @layout.occupy(gap, span)
-  if span < gap.size() {
-    write_free_header(edit @memory, @id, Extent { start: gap.start + span, end: gap.end })
-  }
-
-  spec halfway = @memory
-  stamp = take_stamp(edit @next_stamp)
-  @highest_owner = max(@highest_owner, owner)
-  @live = @live.plus(Total { blocks: 1, bytes: size })
-  header = Header { stamp, owner, size: u32(size) }
-  header.write(edit @memory, @id, gap.start)
-  proof other_headers_are_kept(@memory, halfway, @id, gap.start, gap.start + header_size)
-  proof other_headers_are_kept(@memory, old @memory, @id, gap.start, gap.end)
-  @ledger = proof_only(@ledger.with_entry(gap.start, header))
-  Block.at(@id, gap.start, header)
-}
-
-// Frees a block, and joins it with the free neighbors in `merged`. Its bytes are left as they were.
-pub inline fn Arena.release(edit self, block: Located, merged: Extent) {
-  proved require @is_located(block), @layout.can_merge(block.extent, merged)
-  proved require @layout.has_merged_gaps(), not @layout.starts_gap(merged.end)
-  claim @layout.is_same_outside(old @layout, merged), @layout.is_gap(merged)
-  claim @layout.has_merged_gaps_except(merged.start)
-  claim if (old @layout).is_fully_merged(block.extent, merged) { @layout.has_merged_gaps() }
-  claim identical(@ledger, (old @ledger).without(block.extent.start))
-  claim @next_stamp == old @next_stamp
-  claim @has_no_new_damage(old self), @keeps_bytes(old self, @ledger)
-  claim @has_rewritten(old self, merged)
-  claim @keeps_contents(old self, block.extent.start, block.extent.start, block.header.size)
-  claim never panics except [Total.minus]
-
-  @layout.vacate(block.extent, merged)
-  write_free_header(edit @memory, @id, merged)
-  proof other_headers_are_kept(@memory, old @memory, @id, merged.start, merged.end)
-  @live = @live.minus(Total { blocks: 1, bytes: block.header.size })
-  @ledger = proof_only(@ledger.without(block.extent.start))
-}
-
 // A block stays where it is if it can. Otherwise it goes in the lowest gap, counting the one that
 // it leaves behind.
 pub fn Arena.plan_resize(self, block: Located, size: Size) -> ResizePlan fails OutOfMemory {
@@ -203,6 +137,29 @@ pub fn Arena.plan_resize(self, block: Located, size: Size) -> ResizePlan fails O
   ResizePlan { vacated: merged, gap: if lowest.start < merged.start { lowest } else { merged } }
 }
 
+// Puts a new block at the start of `gap`.
+pub inline fn Arena.allocate(edit self, gap: Extent, size: Size, owner: Owner) -> Block {
+  proved require @layout.is_gap(gap), @layout.has_merged_gaps(), span_of(size) <= gap.size()
+  claim @has_counted_erasures(old self)
+
+  @count_erasure(gap)
+  block = @place(gap, size, owner)
+  proof erases_only(old self, self, [gap.start])
+  block
+}
+
+// Frees a block, so that `merged` is one gap.
+pub inline fn Arena.free(edit self, block: Located, merged: Extent) {
+  proved require @is_located(block), @layout.is_fully_merged(block.extent, merged)
+  proved require @layout.has_merged_gaps()
+  claim @has_counted_erasures(old self)
+
+  @count_merge_erasures(block.extent, merged)
+  @release(block, merged)
+  proof erases_only(old self, self, [merged.start, block.extent.end])
+}
+
+// Frees a block and places it again, as `plan` says, with its owner and its bytes.
 pub fn Arena.resize(edit self, block: Located, plan: ResizePlan, size: Size) -> Block {
   proved require @is_located(block), @allows(plan, block.extent), @layout.has_merged_gaps()
   proved require plan.gap.start == block.extent.start or block.header.size < size
@@ -240,14 +197,12 @@ pub fn Arena.resize(edit self, block: Located, plan: ResizePlan, size: Size) -> 
   }
 
   resized = @place(plan.gap, size, block.header.owner)
-  proof erases_only(
-    old self,
-    self,
-    plan.vacated.start,
-    block.extent.end,
-    plan.gap.start,
-    @memory.size,
-  )
+  proof if plan.gap == plan.vacated {
+    erases_only(old self, self, [plan.vacated.start, block.extent.end])
+  } else {
+    erases_only(old self, self, [plan.vacated.start, block.extent.end, plan.gap.start])
+  }
+
   resized
 }
 
@@ -260,16 +215,126 @@ pub fn Arena.hand_over(edit self, block: Located, owner: Owner) -> Block {
   claim @has_added(old self, others, result, block.header.size, owner)
   claim @has_no_new_damage(old self), @keeps_bytes(old self, others)
   claim every at: Offset { @is_broken(at) == (old self).is_broken(at) }
-  claim @erased == old @erased, @live == old @live
+  claim @has_counted_erasures(old self), @erased == old @erased, @live == old @live
   claim never panics except [take_stamp]
 
   start = block.extent.start
-  header = Header { stamp: take_stamp(edit @next_stamp), owner, size: block.header.size }
-  @highest_owner = max(@highest_owner, owner)
-  header.write(edit @memory, @id, start)
+  @ledger = proof_only(@ledger.without(start))
+  handed = make_block(
+    edit @memory,
+    edit @next_stamp,
+    edit @highest_owner,
+    edit @ledger,
+    @id,
+    start,
+    block.header.size,
+    owner,
+  )
   proof other_headers_are_kept(@memory, old @memory, @id, start, start + header_size)
-  @ledger = proof_only(@ledger.without(start).with_entry(start, header))
-  Block.at(@id, start, header)
+  prove every at: Offset { at == start or @believed(at) == (old self).believed(at) }
+  prove @believed(start) == @ledger.get(start)
+  prove @keeps_bytes(old self, others) by { outside_is_kept(old self, self, block.extent, others) }
+  prove every at: Offset { (old self).is_forged(at) or not @is_forged(at) }
+  prove if (old self).is_sound() { (old @ledger).get(start) == block.header }
+  prove if (old self).is_sound() { is_total_of(@live, @ledger) }
+  proof erases_only(old self, self, [])
+  handed
+}
+
+// Puts a new block at the start of a free one.
+inline fn Arena.place(edit self, gap: Extent, size: Size, owner: Owner) -> Block {
+  proved require @layout.is_gap(gap), @layout.has_merged_gaps_except(gap.start)
+  proved require span_of(size) <= gap.size()
+  claim @layout.is_same_outside(old @layout, gap), @layout.is_boundary(gap.start)
+  claim @layout.has_merged_gaps(), result.start == gap.start
+  claim @has_added(old self, old @ledger, result, size, owner), @has_no_new_damage(old self)
+  claim @keeps_bytes(old self, old @ledger), @keeps_contents(old self, gap.start, gap.start, size)
+  claim @has_rewritten(old self, gap)
+  claim never panics except [take_stamp, Total.plus]
+
+  span = span_of(size)
+  @layout.occupy(gap, span)
+  if span < gap.size() {
+    write_free_header(edit @memory, @id, Extent { start: gap.start + span, end: gap.end })
+  }
+
+  spec halfway = @memory
+  block = make_block(
+    edit @memory,
+    edit @next_stamp,
+    edit @highest_owner,
+    edit @ledger,
+    @id,
+    gap.start,
+    u32(size),
+    owner,
+  )
+  proof other_headers_are_kept(@memory, halfway, @id, gap.start, gap.start + header_size)
+  proof other_headers_are_kept(@memory, old @memory, @id, gap.start, gap.end)
+  @live = @live.plus(Total { blocks: 1, bytes: size })
+  prove @believed(gap.start) == @ledger.get(gap.start)
+  prove every at: Offset { gap.has(at) or @believed(at) == (old self).believed(at) }
+  prove @keeps_bytes(old self, old @ledger) by { outside_is_kept(old self, self, gap, old @ledger) }
+  prove every at: Offset { (old self).is_forged(at) or not @is_forged(at) }
+  prove if (old self).is_sound() { is_total_of(@live, @ledger) }
+  block
+}
+
+// Frees a block, and joins it with the free neighbors in `merged`. Its bytes are left as they were.
+inline fn Arena.release(edit self, block: Located, merged: Extent) {
+  proved require @is_located(block), @layout.can_merge(block.extent, merged)
+  proved require @layout.has_merged_gaps(), not @layout.starts_gap(merged.end)
+  claim @layout.is_same_outside(old @layout, merged), @layout.is_gap(merged)
+  claim @layout.has_merged_gaps_except(merged.start)
+  claim if (old @layout).is_fully_merged(block.extent, merged) { @layout.has_merged_gaps() }
+  claim identical(@ledger, (old @ledger).without(block.extent.start))
+  claim @next_stamp == old @next_stamp
+  claim @has_no_new_damage(old self), @keeps_bytes(old self, @ledger)
+  claim @has_rewritten(old self, merged)
+  claim @keeps_contents(old self, block.extent.start, block.extent.start, block.header.size)
+  claim never panics except [Total.minus]
+
+  @layout.vacate(block.extent, merged)
+  write_free_header(edit @memory, @id, merged)
+  proof other_headers_are_kept(@memory, old @memory, @id, merged.start, merged.end)
+  @live = @live.minus(Total { blocks: 1, bytes: block.header.size })
+  @ledger = proof_only(@ledger.without(block.extent.start))
+}
+
+// Counts a gap's header if it's broken. This has to be called just before the header is overwritten
+// or merged away, and for one call's gaps, from the lowest up.
+inline fn Arena.count_erasure(edit self, gap: Extent) {
+  if @header_of(gap) is none {
+    @erased = @erased.followed_by(BrokenHeader { at: gap.start, span: gap.size(), is_free: true })
+  }
+}
+
+// The same, for the gaps that `block` is about to be merged with.
+inline fn Arena.count_merge_erasures(edit self, block: Extent, merged: Extent) {
+  if merged.start < block.start {
+    @count_erasure(Extent { start: merged.start, end: block.start })
+  }
+
+  if block.end < merged.end { @count_erasure(Extent { start: block.end, end: merged.end }) }
+}
+
+// Makes the live block at `start`, which takes the next stamp. This is given an arena's fields,
+// since the arena's claims don't hold between a change to its layout and this call.
+inline fn make_block(
+  edit memory: List<u8>,
+  edit next_stamp: Stamp,
+  edit highest_owner: Owner,
+  edit ledger: ProofOnly<Ledger>,
+  heap_id: HeapId,
+  start: Offset,
+  size: u32,
+  owner: Owner,
+) -> Block {
+  header = Header { stamp: take_stamp(edit next_stamp), owner, size }
+  highest_owner = max(highest_owner, owner)
+  header.write(edit memory, heap_id, start)
+  ledger = proof_only(ledger.with_entry(start, header))
+  Block.at(heap_id, start, header)
 }
 
 // This is a function of its own so that a claim can name its panic.

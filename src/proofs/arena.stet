@@ -101,6 +101,14 @@ pub proof fn contents_are_no_header(before: Arena, after: Arena, block: Extent) 
   )
 }
 
+// A write inside one block, live or free, changes no byte of any other.
+proof fn outside_is_kept(before: Arena, after: Arena, block: Extent, others: Ledger) {
+  require before.layout.is_block(block)
+  require is_same_outside(after.memory, before.memory, block.start, block.end)
+  require every at, header in others { at != block.start and before.ledger.get(at) == header }
+  claim after.keeps_bytes(before, others)
+}
+
 // No bit is left inside a merged block, since a boundary always has a live block on one side.
 pub proof fn boundary_is_real(arena: Arena, at: Offset) {
   require arena.layout.has_merged_gaps(), arena.layout.is_boundary(at)
@@ -112,17 +120,40 @@ pub proof fn boundary_is_real(arena: Arena, at: Offset) {
   }
 }
 
-// If only three headers can have been erased, counting them needs a look at just those three.
-pub proof fn erases_only(before: Arena, after: Arena, a: Int, b: Int, c: Int, end: Int) {
-  require every at: Offset {
-    at == a or at == b or at == c or not after.has_erased(before, at)
-  }
+// `has_counted_erasures` is about every offset in the heap, and a change only looks at the few
+// places where it may rewrite a gap's header. Those are enough, if it erases no header elsewhere.
+proof fn erases_only(before: Arena, after: Arena, places: [Int]) {
+  require are_distinct(places)
+  require every at: Offset { places.has(at) or not after.has_erased(before, at) }
+  claim after.erased_below(before, before.memory.size)
+    == places.count(at => after.has_erased(before, at))
 
+  erases_only_below(before, after, places, before.memory.size)
+}
+
+// The same for the offsets below `end`, by induction.
+proof fn erases_only_below(before: Arena, after: Arena, places: [Int], end: Int) {
+  require are_distinct(places)
+  require every at: Offset { places.has(at) or not after.has_erased(before, at) }
   decreases end
   claim after.erased_below(before, end)
-    == Int(a < end and after.has_erased(before, a))
-      + Int(b < end and b != a and after.has_erased(before, b))
-      + Int(c < end and c != a and c != b and after.has_erased(before, c))
+    == places.count(at => at < end and after.has_erased(before, at))
 
-  if end > 0 { erases_only(before, after, a, b, c, end - 1) }
+  if end > 0 {
+    erases_only_below(before, after, places, end - 1)
+    if places.find(end - 1) is some(index) {
+      count_differs_at(
+        places,
+        index,
+        at => at < end and after.has_erased(before, at),
+        at => at < end - 1 and after.has_erased(before, at),
+      )
+    }
+  }
+}
+
+spec fn are_distinct(places: [Int]) -> Bool {
+  every later in 0..places.size {
+    every earlier in 0..later { places[earlier] != places[later] }
+  }
 }
