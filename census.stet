@@ -345,16 +345,13 @@ pub fn Heap.advance(edit self, cursor: Cursor, budget: Size) -> Report?
   claim header.Header.read.calls.size <= budget
   claim never panics except [Total.plus]
   claim terminates
-  claim Walk.advance.calls.size <= 1
-  claim before Walk.advance(_, _, given) { given == budget }
-  claim if succeeds { Walk.advance called }
   claim fails == ((old self).walk_of(cursor) is none)
   claim every other: Cursor { other == cursor or @keeps_census(old self, other) }
   claim if succeeds {
     @census_count() == (old self).census_count() - Int(result is not none)
   }
 
-  // It either finishes with a true report, or gets nearer to the end of the heap.
+  // It either finishes with a true report, or uses its whole budget to get nearer to the end.
   claim if succeeds and (old self).walk_of(cursor) is some(was) {
     if result is some(report) {
       @walk_of(cursor) is none
@@ -368,6 +365,7 @@ pub fn Heap.advance(edit self, cursor: Cursor, budget: Size) -> Report?
       @walk_of(cursor) is some(now)
         and @keeps_census(old self, cursor)
         and was.position + budget <= now.position < @arena.memory.size
+        and @arena.layout.blocks_between(was.position, now.position) == budget
     }
   }
 

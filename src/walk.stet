@@ -9,7 +9,7 @@ part walk_terms, proofs/walk
 import ./arena { Arena }
 import ./damage { BrokenHeader, Erasures }
 import ./header { Header, Stamp }
-import ./layout { Extent, Offset, fewer_blocks_later, one_block_less }
+import ./layout { Extent, Offset, fewer_blocks_later, one_block_less, one_block_more }
 import ./ledger { Ledger, is_total_of }
 import ./report { Report, query_of }
 import ./search { Query }
@@ -64,16 +64,19 @@ pub fn Walk.advance(edit self, arena: Arena, budget: Size) {
   claim @is_on_boundary(arena)
   claim Header.read.calls.size <= budget
   claim @is_done() or @position >= old @position + budget
+  claim @is_done() or arena.layout.blocks_between(old @position, @position) == budget
   claim @continues(old self), @has_listed(old self, arena, old @position, @position)
   claim if arena.is_sound() and (old self).is_accurate(arena) { @is_accurate(arena) }
 
-  for _ in 0..budget {
+  for _spent in 0..budget {
+    invariant arena.layout.blocks_between(old @position, @position) == _spent
     invariant @is_on_boundary(arena), @continues(old self)
     invariant @has_listed(old self, arena, old @position, @position)
     invariant if arena.is_sound() and (old self).is_accurate(arena) { @is_accurate(arena) }
 
     if @is_done() { return }
     block = arena.layout.block_at(@position)
+    proof one_block_more(arena.layout, old @position, block)
     spec was_accurate = arena.is_sound() and @is_accurate(arena)
     @visit(arena, block)
     prove if was_accurate { @is_accurate_without(arena, block.start, block.end) }

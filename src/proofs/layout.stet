@@ -318,6 +318,18 @@ pub proof fn counts_a_block(layout: Layout, block: Extent) {
   one_block_less(layout, block.start, block.end)
 }
 
+pub proof fn one_block_more(layout: Layout, start: Int, block: Extent) {
+  require layout.is_block(block), start <= block.start
+  decreases block.start - start
+  claim layout.blocks_between(start, block.end) == layout.blocks_between(start, block.start) + 1
+
+  if start < block.start {
+    one_block_more(layout, start + 1, block)
+  } else {
+    counts_a_block(layout, block)
+  }
+}
+
 pub proof fn counts_a_merge(layout: Layout, block: Extent, merged: Extent) {
   require layout.is_valid(), layout.can_merge(block, merged)
   claim layout.blocks_between(merged.start, merged.end) <= 3
