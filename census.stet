@@ -67,15 +67,29 @@ pub unique type Heap {
     census.number < @censuses_started
       and every earlier in 0..index { @censuses[earlier].number != census.number }
   }
+  //
+  // The rest are about each call. They leave out `bytes` and `memory`, which lend bytes that the
+  // caller may then write anything to. In proved.stet, `write_block` and `write_anywhere` cover
+  // those.
+  //
   // Each census stays accurate through every call, so long as no header is forged.
   claim every pub method except [bytes, memory] {
     (if (old self).is_accurate() { @is_accurate() })
       and if (old self).is_undamaged() { @is_undamaged() }
   }
-  // A census goes on until it's finished or canceled, and never goes back. No call makes it miss a
-  // broken header, or list one twice.
-  claim every pub method except [bytes, memory, advance, cancel_census, cancel_all_censuses] {
-    every cursor: Cursor { @keeps_census(old self, cursor) }
+  // No call damages a header, or changes the heap's size or id.
+  claim every pub method except [bytes, memory] {
+    @arena.has_no_new_damage(old @arena)
+      and @arena.memory.size == old @arena.memory.size
+      and @arena.id == old @arena.id
+  }
+  // No call makes a broken header vanish without counting it, or counts any other.
+  claim every pub method except [bytes, memory] { @arena.has_counted_erasures(old @arena) }
+  // A block that was freed, resized or handed over stays stale for good.
+  claim every pub method except [bytes, memory] {
+    every block: Block {
+      if (old @arena).has_retired(block) { @arena.has_retired(block) }
+    }
   }
   // A cursor whose census has finished or been canceled never names another.
   claim every pub method except [bytes, memory] {
@@ -84,6 +98,19 @@ pub unique type Heap {
         @has_issued(cursor) and if (old self).walk_of(cursor) is none { @walk_of(cursor) is none }
       }
     }
+  }
+  //
+  // The last three also leave out the calls whose job is to make that change. Their own claims say
+  // what they do.
+  //
+  // Only making a block changes the mark.
+  claim every pub method except [bytes, memory, allocate, resize, hand_over] {
+    @arena.mark() == (old @arena).mark()
+  }
+  // A census goes on until it's finished or canceled, and never goes back. No call makes it miss a
+  // broken header, or list one twice.
+  claim every pub method except [bytes, memory, advance, cancel_census, cancel_all_censuses] {
+    every cursor: Cursor { @keeps_census(old self, cursor) }
   }
   // Only starting or ending a census changes how many are running.
   claim every pub method except [
@@ -95,24 +122,6 @@ pub unique type Heap {
     cancel_census,
     cancel_all_censuses,
   ] { @census_count() == (old self).census_count() }
-  // No call damages a header, or changes the heap's size or id.
-  claim every pub method except [bytes, memory] {
-    @arena.has_no_new_damage(old @arena)
-      and @arena.memory.size == old @arena.memory.size
-      and @arena.id == old @arena.id
-  }
-  // No call makes a broken header vanish without counting it, or counts any other.
-  claim every pub method except [bytes, memory] { @arena.has_counted_erasures(old @arena) }
-  // Only making a block changes the mark.
-  claim every pub method except [bytes, memory, allocate, resize, hand_over] {
-    @arena.mark() == (old @arena).mark()
-  }
-  // A block that was freed, resized or handed over stays stale for good.
-  claim every pub method except [bytes, memory] {
-    every block: Block {
-      if (old @arena).has_retired(block) { @arena.has_retired(block) }
-    }
-  }
 
 // Returns an empty heap of `capacity` bytes, rounded down to a multiple of 16. Give each of a
 // program's heaps its own `id`, so that it can refuse the others' blocks, cursors, marks and
@@ -456,6 +465,13 @@ inline fn Heap.settle(edit self, run: Extent) {
 
 // Whether two heaps are the same down to the last byte, apart from their censuses.
 pub spec fn Heap.has_same_blocks(self, other: Heap) -> Bool { identical(@arena, other.arena) }
+
+// Whether this is the same as an earlier heap, apart from what's written in its memory.
+internal spec fn Heap.differs_only_in_bytes(self, earlier: Heap) -> Bool {
+  identical(@censuses, earlier.censuses)
+    and @censuses_started == earlier.censuses_started
+    and @arena.differs_only_in_bytes(earlier.arena)
+}
 
 // Whether `cursor` came from a heap with this one's id.
 spec fn Heap.owns(self, cursor: Cursor) -> Bool { cursor.heap_id == @arena.id }

@@ -1,4 +1,7 @@
-// Laws about several calls. This file is only here for its proofs, and users can't import it.
+// The rules that can't be claims on `Heap` or on one of its methods. They're in three groups: what
+// a caller can do with lent bytes, what follows from the claims, and how several calls compare.
+//
+// This file is only here for its proofs, and users can't import it.
 
 import ./census {
   BadBlock, Block, Heap, Offset, Owner, Report, SizeClass, Survivor, Total, WrongHeap,
@@ -11,6 +14,11 @@ import ./src/ledger {
 import ./src/report { query_of }
 import ./src/search { Query, has_entry_at }
 import ./src/walk { counted_all, found_all, is_census_of, is_search_of }
+
+// ---- Lent bytes ----
+//
+// The claims on `Heap` leave out `bytes` and `memory`. Each of these makes one of those calls, and
+// reads or writes all that it lends.
 
 // `bytes` lends exactly the bytes of a live block, and refuses any other.
 pub fn read_block(heap: Heap, block: Block) -> List<u8> {
@@ -31,7 +39,7 @@ pub fn write_block(edit heap: Heap, block: Block, contents: [u8]) {
   spec others = (old heap).arena.ledger.without(block.header_start())
   claim heap.arena.has_no_new_damage(old heap.arena), heap.arena.keeps_bytes(old heap.arena, others)
   claim every at: Offset { heap.arena.is_broken(at) == (old heap).arena.is_broken(at) }
-  claim identical(heap.arena.ledger, (old heap).arena.ledger)
+  claim heap.differs_only_in_bytes(old heap)
   claim if (old heap).is_accurate() { heap.is_accurate() }
   claim if (old heap).is_undamaged() { heap.is_undamaged() }
 
@@ -53,12 +61,26 @@ pub fn read_memory(heap: Heap) -> List<u8> {
 
 // A stray write can break any number of headers. Unless it forges one, the censuses stay accurate.
 pub fn write_anywhere(edit heap: Heap, contents: [u8]) {
-  claim identical(heap.arena.ledger, (old heap).arena.ledger)
+  claim heap.differs_only_in_bytes(old heap)
   claim if (old heap).is_accurate() {
     heap.is_accurate() or any at: Offset { heap.arena.is_forged(at) }
   }
 
   heap.memory().copy_from(contents)
+}
+
+// ---- What follows from the claims ----
+//
+// These lemmas change no heap. Each turns the terms that the claims use into a rule about any heap,
+// or any finished report.
+
+// Live blocks are inside the heap and don't overlap, even if every header is broken or forged.
+pub proof fn blocks_are_apart(heap: Heap, low: Offset, high: Offset) {
+  claim if heap.arena.ledger.get(low) is some(header) {
+    low % 16 == 0
+      and low + 16 + header.size <= heap.arena.memory.size
+      and if low < high and heap.arena.ledger.has(high) { low + 16 + header.size <= high }
+  }
 }
 
 // Heaps with different ids never believe the same header at the same offset, live or free. A heap
@@ -144,16 +166,9 @@ pub proof fn pages_meet(heap: Heap, query: Query, page: [Survivor]) {
   }
 }
 
-// Live blocks are inside the heap and don't overlap, even if every header is broken or forged.
-pub proof fn blocks_are_apart(heap: Heap, low: Offset, high: Offset) {
-  claim if heap.arena.ledger.get(low) is some(header) {
-    low % 16 == 0
-      and low + 16 + header.size <= heap.arena.memory.size
-      and if low < high and heap.arena.ledger.has(high) { low + 16 + header.size <= high }
-  }
-}
-
-type Refusal = wrong_heap | bad_block(BadBlock)
+// ---- Laws about several calls ----
+//
+// Each makes calls on two heaps that have the same blocks, and compares their answers.
 
 // A hand-over fails just when a free would, and in the same way, even if headers are forged.
 pub fn hand_over_or_free(
@@ -165,28 +180,6 @@ pub fn hand_over_or_free(
   claim if (old a).has_same_blocks(old b) { result.0 == result.1 }
 
   (refusal_of_hand_over(edit a, block, owner), refusal_of_free(edit b, block))
-}
-
-fn refusal_of_hand_over(edit heap: Heap, block: Block, owner: Owner) -> Refusal? {
-  _ = heap.hand_over(block, owner) catch e {
-    return match e {
-      WrongHeap(_) => Refusal.wrong_heap
-      BadBlock(why) => Refusal.bad_block(why)
-    }
-  }
-
-  none
-}
-
-fn refusal_of_free(edit heap: Heap, block: Block) -> Refusal? {
-  heap.free(block) catch e {
-    return match e {
-      WrongHeap(_) => Refusal.wrong_heap
-      BadBlock(why) => Refusal.bad_block(why)
-    }
-  }
-
-  none
 }
 
 // The next allocation lands in the same place, or fails, whether or not a block was handed over.
@@ -201,10 +194,6 @@ pub fn allocate_after_hand_over(
 
   _ = refusal_of_hand_over(edit a, block, owner)
   (landing(edit a, size), landing(edit b, size))
-}
-
-fn landing(edit heap: Heap, size: Size) -> Int? {
-  some(heap.allocate(size, 0).offset()) catch _ { none }
 }
 
 // Each of the next four laws takes two heaps that differ only in their censuses, and makes the
@@ -238,13 +227,36 @@ pub fn hand_over_in_both(
   )
 }
 
-pub fn free_in_both(edit a: Heap, edit b: Heap, block: Block) -> (Bool, Bool) {
+pub fn free_in_both(edit a: Heap, edit b: Heap, block: Block) -> (Refusal?, Refusal?) {
   claim if (old a).has_same_blocks(old b) { result.0 == result.1 and a.has_same_blocks(b) }
 
-  (try_free(edit a, block), try_free(edit b, block))
+  (refusal_of_free(edit a, block), refusal_of_free(edit b, block))
 }
 
-fn try_free(edit heap: Heap, block: Block) -> Bool {
-  heap.free(block) catch _ { return false }
-  true
+type Refusal = wrong_heap | bad_block(BadBlock)
+
+fn refusal_of_hand_over(edit heap: Heap, block: Block, owner: Owner) -> Refusal? {
+  _ = heap.hand_over(block, owner) catch e {
+    return match e {
+      WrongHeap(_) => Refusal.wrong_heap
+      BadBlock(why) => Refusal.bad_block(why)
+    }
+  }
+
+  none
+}
+
+fn refusal_of_free(edit heap: Heap, block: Block) -> Refusal? {
+  heap.free(block) catch e {
+    return match e {
+      WrongHeap(_) => Refusal.wrong_heap
+      BadBlock(why) => Refusal.bad_block(why)
+    }
+  }
+
+  none
+}
+
+fn landing(edit heap: Heap, size: Size) -> Int? {
+  some(heap.allocate(size, 0).offset()) catch _ { none }
 }

@@ -103,6 +103,18 @@ pub spec fn Arena.has_counted_erasures(self, earlier: Arena) -> Bool {
     }
 }
 
+// Whether this is the same as an earlier arena, apart from what's written in its memory.
+pub spec fn Arena.differs_only_in_bytes(self, earlier: Arena) -> Bool {
+  @id == earlier.id
+    and @memory.size == earlier.memory.size
+    and identical(@layout, earlier.layout)
+    and @next_stamp == earlier.next_stamp
+    and @live == earlier.live
+    and @erased == earlier.erased
+    and @highest_owner == earlier.highest_owner
+    and identical(@ledger, earlier.ledger)
+}
+
 // Whether every block in `kept` still has the bytes that it had, from its header to its padding.
 pub spec fn Arena.keeps_bytes(self, earlier: Arena, kept: Ledger) -> Bool {
   every start, header in kept {

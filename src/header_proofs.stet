@@ -26,36 +26,36 @@ pub proof fn other_headers_are_kept(
   }
 }
 
-// Damage that's confined to one of a sound header's four words is always noticed.
-pub proof fn damage_is_noticed(sound: [u8], damaged: [u8], heap_id: HeapId, at: Offset) {
-  require at + header_size <= sound.size, damaged.size == sound.size
-  require Header.read(sound, heap_id, at) is not none
-  require [0, 4, 8, 12].count(word => damaged.load_le32(at + word) != sound.load_le32(at + word))
+// Damage that's confined to one of an intact header's four words is always noticed.
+pub proof fn damage_is_noticed(intact: [u8], damaged: [u8], heap_id: HeapId, at: Offset) {
+  require at + header_size <= intact.size, damaged.size == intact.size
+  require Header.read(intact, heap_id, at) is not none
+  require [0, 4, 8, 12].count(word => damaged.load_le32(at + word) != intact.load_le32(at + word))
     == 1
   claim Header.read(damaged, heap_id, at) is none
 
-  missed_flips_cancel_out(sound, damaged, heap_id, at)
+  missed_flips_cancel_out(intact, damaged, heap_id, at)
   one_word_survives(
-    flips(sound, damaged, at),
-    flips(sound, damaged, at + 4),
-    flips(sound, damaged, at + 8),
-    flips(sound, damaged, at + 12),
+    flips(intact, damaged, at),
+    flips(intact, damaged, at + 4),
+    flips(intact, damaged, at + 8),
+    flips(intact, damaged, at + 12),
   )
 }
 
 // So are up to three flipped bits, wherever they are in it.
-pub proof fn flipped_bits_are_noticed(sound: [u8], damaged: [u8], heap_id: HeapId, at: Offset) {
-  require at + header_size <= sound.size, damaged.size == sound.size
-  require Header.read(sound, heap_id, at) is not none
-  require 1 <= [0, 4, 8, 12].sum(word => flips(sound, damaged, at + word).count_ones()) <= 3
+pub proof fn flipped_bits_are_noticed(intact: [u8], damaged: [u8], heap_id: HeapId, at: Offset) {
+  require at + header_size <= intact.size, damaged.size == intact.size
+  require Header.read(intact, heap_id, at) is not none
+  require 1 <= [0, 4, 8, 12].sum(word => flips(intact, damaged, at + word).count_ones()) <= 3
   claim Header.read(damaged, heap_id, at) is none
 
-  missed_flips_cancel_out(sound, damaged, heap_id, at)
+  missed_flips_cancel_out(intact, damaged, heap_id, at)
   three_bits_survive(
-    flips(sound, damaged, at),
-    flips(sound, damaged, at + 4),
-    flips(sound, damaged, at + 8),
-    flips(sound, damaged, at + 12),
+    flips(intact, damaged, at),
+    flips(intact, damaged, at + 4),
+    flips(intact, damaged, at + 8),
+    flips(intact, damaged, at + 12),
   )
 }
 
@@ -94,30 +94,30 @@ pub proof fn copies_are_noticed(
 }
 
 // The bits that differ in the word at `at`.
-spec fn flips(sound: [u8], damaged: [u8], at: Int) -> u32 {
-  require 0 <= at, at + 4 <= sound.size, at + 4 <= damaged.size
-  claim (result == 0) == (sound.load_le32(at) == damaged.load_le32(at)) by {
-    xor_laws(sound.load_le32(at), damaged.load_le32(at))
+spec fn flips(intact: [u8], damaged: [u8], at: Int) -> u32 {
+  require 0 <= at, at + 4 <= intact.size, at + 4 <= damaged.size
+  claim (result == 0) == (intact.load_le32(at) == damaged.load_le32(at)) by {
+    xor_laws(intact.load_le32(at), damaged.load_le32(at))
   }
 
-  sound.load_le32(at) ^ damaged.load_le32(at)
+  intact.load_le32(at) ^ damaged.load_le32(at)
 }
 
 // Whether damage is missed depends only on which bits flipped, and not on what the header held.
-proof fn missed_flips_cancel_out(sound: [u8], damaged: [u8], heap_id: HeapId, at: Offset) {
-  require at + header_size <= sound.size, damaged.size == sound.size
-  require Header.read(sound, heap_id, at) is not none
+proof fn missed_flips_cancel_out(intact: [u8], damaged: [u8], heap_id: HeapId, at: Offset) {
+  require at + header_size <= intact.size, damaged.size == intact.size
+  require Header.read(intact, heap_id, at) is not none
   claim if Header.read(damaged, heap_id, at) is not none {
-    flips(sound, damaged, at + 12) == effect_of(
-      flips(sound, damaged, at),
-      flips(sound, damaged, at + 4),
-      flips(sound, damaged, at + 8),
+    flips(intact, damaged, at + 12) == effect_of(
+      flips(intact, damaged, at),
+      flips(intact, damaged, at + 4),
+      flips(intact, damaged, at + 8),
     )
   }
 
   checksum_is_linear(
     origin_of(heap_id, at),
-    [sound.load_le32(at), sound.load_le32(at + 4), sound.load_le32(at + 8)],
+    [intact.load_le32(at), intact.load_le32(at + 4), intact.load_le32(at + 8)],
     [damaged.load_le32(at), damaged.load_le32(at + 4), damaged.load_le32(at + 8)],
   )
 }
