@@ -1,9 +1,26 @@
 # census
 
-A heap that can be walked a few blocks at a time while allocation continues, and yet reports exactly
-what was live when the walk began. It's for a controller that can't pause to take an inventory.
+This package is a heap for a controller that needs an accurate inventory of its memory, but can't pause
+to take one. The inventory is called a *census.* It reads a few blocks at a time while your program goes
+on allocating, and yet reports exactly what was live when it began. The heap makes three promises:
 
-Add it to a Stet project with `stet add PATH/TO/THIS/FOLDER local/census`, and then:
+1. A census counts every block that was live at its start exactly once, at the size that it had then.
+2. No census's cursor is ever left pointing inside a merged block.
+3. Running a census never changes where an allocation lands.
+
+All three are [proved](#whats-proved). If a stray write has broken a block's header, the census reports
+that header in place of the block.
+
+Each block has an *owner,* which is a number from 0 to 255 that you choose. It stands for the part of your
+program that answers for the block, such as the radio or the log. A census gives its totals by owner and
+by size, so it shows which part is holding the memory. An owner is only a label, and doesn't limit who
+may use a block.
+
+## Taking a census
+
+Start a census, and advance it a little on each turn of your program until it returns its report. To try
+that, add the package to a Stet project with `stet add PATH/TO/THIS/FOLDER local/census`. Save this
+program as src/main.stet, and run it with `stet run src/main.stet`.
 
 ```stet
 import local/census { Heap, Report }
@@ -31,6 +48,8 @@ fn take_census<E>(edit heap: Heap, work: fn(edit Heap) fails E) -> Report {
   }
 }
 ```
+
+The packet grows to 300 bytes during the census, but the report has the 100 that it started with.
 
 A census runs until it's finished or canceled, even if its cursor is lost. Until then it keeps its table,
 and slows every call that changes a block. So cancel it when a call in your loop fails, as this loop
@@ -111,6 +130,15 @@ freed it, and goes on past any that it can't free.
 A block whose header the search finds broken isn't among the survivors, since nothing shows when it was
 made. So the hunt also warns of what was unreadable in the whole heap, which may be leaks too.
 
+A block is *made* by the `allocate`, `resize` or `hand_over` that returned it. So a resize or a
+hand-over makes it the newest block, even if nothing else about it changes, and one that's resized or
+handed over after the job's end is no longer the job's.
+
+When one owner passes a block to another, say so with `packet = heap.hand_over(packet, owner: 2)`.
+Later reports then blame the owner that has it, and the last one's handle is stale.
+
+### Listing many survivors
+
 If there may be more survivors than the limit, list them a page at a time. **Take the second mark once,
 before the first page, and give it to every page as `before`.** For each later page, give the last
 entry's `mark()` as `after`, and stop at a page that's empty. demo/leak_hunt.stet does that, and
@@ -120,12 +148,9 @@ If you leave `before` out, it means now, which is later for each page. Later pag
 that were made meanwhile, including a listed one that you've resized or handed over. So the same block
 can keep coming back, and the paging may never end.
 
-A block is *made* by the `allocate`, `resize` or `hand_over` that returned it. So a resize or a
-hand-over makes it the newest block, even if nothing else about it changes, and one that's resized or
-handed over after the job's end is no longer the job's.
-
-When one owner passes a block to another, say so with `packet = heap.hand_over(packet, owner: 2)`.
-Later reports then blame the owner that has it, and the last one's handle is stale.
+Each page of a search walks the whole heap, so listing every survivor takes quadratic time. It was
+measured at 0.18 s for 100,000 survivors, and 2.9 s for 400,000. Totals need just one search, since they
+count every survivor whatever the limit.
 
 ## Calls
 
@@ -150,8 +175,11 @@ Later reports then blame the owner that has it, and the last one's handle is sta
 A call fails with `OutOfMemory` if no gap is large enough, `BadBlock` if the block is `:stale` or has
 a `:broken_header`, `CensusEnded` if the census is over, and `MarksOutOfOrder` if `after` is later than
 `before`. Ahead of those, it fails with `WrongHeap` if a `Block`, `Cursor` or `Mark` came from a heap
-with a different id. Heaps with the same id can't be told apart, so one may take the other's for its
-own. Give each of your heaps its own id.
+with a different id.
+
+Heaps with the same id can't be told apart, so **give each of your heaps its own id.** A heap that's made
+again, as when one part of a program restarts, needs a new id too. Otherwise it may take the old one's
+handles for its own, and freeing an old block could then free a new one.
 
 | On a `Report` | What it is |
 |-|-|
@@ -226,79 +254,97 @@ The main claims are in census.stet, proved.stet and src/header_proofs.stet. They
 a ledger of its live blocks (src/ledger.stet), which exists only in the proofs and costs nothing at
 run time. All that's said here of a census is proved of a search too.
 
-A header is *broken* if it fails its checksum, or disagrees with the bitmaps. Only headers are checked,
-so nothing notices a stray write to a block's bytes, or to the up to 15 bytes of padding after them.
+A stray write can harm a header in two ways:
 
-These hold whatever is written to the heap's memory:
+- A header is *broken* if it fails its checksum, or disagrees with the bitmaps. Only headers are checked,
+  so nothing notices a stray write to a block's bytes, or to the up to 15 bytes of padding after them.
+- A header is *forged* if it's changed through `memory()` into another that passes every check. That can
+  happen by accident, if you write back an old copy of a header, such as one from before a hand-over, or
+  copy one from the same offset of another heap with the same id. A forged header isn't reported. It can
+  make a stale `Block` work again, and totals wrong.
 
-- **No two live blocks share a byte,** and each is inside the heap. An `allocate`, `resize`,
-  `hand_over` or `free` changes no byte of any other live block, and nor does a write through `bytes`.
-- **A block goes in the lowest gap that has room,** and `OutOfMemory` means that none has. A resized
-  block moves only if it doesn't fit where it is. An `allocate`, `resize` or `free` that fails
-  changes nothing.
-- **A hand-over changes no byte outside the block's own header.** It moves no block or gap, erases no
-  broken header, and doesn't change where the next allocation lands. It fails just when a `free` would,
-  with the same failure, and then changes nothing.
-- **A heap never acts on a block, cursor or mark from a heap with a different id.** The call fails
-  with `WrongHeap` and changes nothing. A heap's own never get that failure. Heaps that are given no id
-  all have id 0, so this doesn't keep them apart.
-- **A heap never believes a header that a heap with a different id wrote at that offset,** whether it's
-  live or free. Nor does it believe one that was written at another offset, if the ids are the same or
-  both offsets are in the first 256 MiB.
-- Given the heap's own marks, `start_search` fails just when they're out of order, and then changes
-  nothing.
-- Taking a mark reads no header and asks for no memory. Each `allocate`, `resize` or `hand_over` that
-  succeeds makes the mark later, and no other call changes it.
-- **No cursor is ever left inside a block,** live or free. It's always where a live block starts or
-  ends, or at an end of the heap.
-- **A census changes neither where an allocation lands nor what's counted as erased.** Starting,
-  advancing or canceling one changes nothing else in the heap. An `allocate`, `resize`, `hand_over` or
-  `free` does the same to the blocks whether or not any census is running.
-- **Each broken header that a call erases is counted,** and nothing else is. A report's `erased_count`
-  and `last_erased` are those of the moment that its census started.
-- `advance` reads no more headers than its budget. With a budget of one or more, it moves the cursor
-  forward or finishes the census. No call moves a cursor back, and only `cancel_all_censuses` ends a
-  census without its cursor.
+Every rule below holds however many headers are broken. Those that are marked † assume that none has ever
+been forged, and the rest hold whatever is written to the heap's memory.
+
+### The three promises
+
+1. **A census counts each block that was live at its start exactly once,** with the owner and size that
+   it had then, unless it lists that block's header as broken. It counts nothing else. A report that
+   lists none has exact totals, and in a heap where no header has ever been broken, none is listed. †
+2. **No cursor is ever left inside a block,** live or free. It's always where a live block starts or
+   ends, or at an end of the heap.
+3. **A census changes neither where an allocation lands nor what's counted as erased.** Starting,
+   advancing or canceling one changes nothing else in the heap. An `allocate`, `resize`, `hand_over` or
+   `free` does the same to the blocks whether or not any census is running.
+
+### Blocks
+
+- No two live blocks share a byte, and each is inside the heap. An `allocate`, `resize`, `hand_over` or
+  `free` changes no byte of any other live block, and nor does a write through `bytes`. `memory` lends
+  all of the heap.
+- A block goes in the lowest gap that has room, and `OutOfMemory` means that none has. A resized block
+  moves only if it doesn't fit where it is. An `allocate`, `resize` or `free` that fails changes nothing.
+- A resize keeps the block's owner, and as many of its bytes as fit. †
+- A hand-over gives the block the owner that was asked for and keeps its size, however full the heap is. †
+- A hand-over changes no byte outside the block's own header. It moves no block or gap, erases no broken
+  header, and doesn't change where the next allocation lands. It fails just when a `free` would, with
+  the same failure, and then changes nothing.
+
+### Handles
+
+- A `Block` from this heap is accepted just when it's live and its header isn't broken. Once it's been
+  freed, resized or handed over, it's refused for good. †
+- A cursor whose census has finished or been canceled never names another of that heap's.
+- A heap never acts on a block, cursor or mark from a heap with a different id. The call fails with
+  `WrongHeap` and changes nothing. A heap's own never get that failure. Heaps that are given no id all
+  have id 0, so this doesn't keep them apart.
+
+### Running and ending a census
+
+- `advance` reads no more headers than its budget, and either finishes the census or moves its cursor
+  past exactly that many. No call moves a cursor back, and only `cancel_all_censuses` ends a census
+  without its cursor.
 - `census_count` goes up by one when a census starts, and down by one when it finishes or is canceled.
   `cancel_all_censuses` returns that count, leaves none running, and changes nothing else in the heap.
-  Neither reads a header, asks for memory or panics.
-- **A cursor whose census has finished or been canceled never names another** of that heap's.
-- An `allocate` or a `hand_over` reads at most one header, a `free` three and a `resize` four. Each
-  running census adds at most as many again.
-- **A census lists each header that was broken at its start,** even if it's erased meanwhile, unless a
-  write through `memory()` repairs it. It lists it just once, unless it's rewritten and breaks again.
-  A header that breaks after the start may be left for the next census.
+
+### Marks and searches
+
+- Each `allocate`, `resize` or `hand_over` that succeeds makes the mark later, and no other call changes
+  it. Given the heap's own marks, `start_search` fails just when they're out of order, and then changes
+  nothing.
+- A search counts each survivor exactly once, unless it lists that block's header as broken, and counts
+  nothing else. It lists just the oldest that it counted, in order, as many as the limit allows, with
+  the owner and size that each had at the start. A plain census has no survivors. †
+- A listed handle never names another block. It's the `Block` that the survivor had at the start. †
+- The next page of a search skips no survivor and repeats none. That's proved if the search listed no
+  broken header, the live blocks haven't changed, and the only new argument is the last entry's `mark()`
+  as `after`. †
+
+### Broken headers
+
+- A census lists each header that was broken at its start, even if it's erased meanwhile, unless a write
+  through `memory()` repairs it. It lists it just once, unless it's rewritten and breaks again. A header
+  that breaks after the start may be left for the next census.
 - Each header that a census reads is listed if it's broken, with its true span, and no other is. The
   heap never breaks a header, and nor does a write through `bytes`.
-- `memory` lends all of the heap.
+- Each broken header that a call erases is counted, and nothing else is. A report's `erased_count` and
+  `last_erased` are those of the moment that its census started.
 - A header reads back as it was written. It always fails its checksum if one, two or three of its bits
   flip, or if the damage is all within one of its four 32-bit words.
+- A heap never believes a header that a heap with a different id wrote at that offset, whether it's live
+  or free. Nor does it believe one that was written at another offset, if the ids are the same or both
+  offsets are in the first 256 MiB.
+
+### Work, memory and panics
+
+- An `allocate` or a `hand_over` reads at most one header, a `free` three and a `resize` four. Each
+  running census adds at most as many again.
+- `mark`, `census_count` and `cancel_all_censuses` read no header, ask for no memory and don't panic.
+- A census's table never grows after it starts, and nor does a search's second one. †
 - `new`, `allocate`, `resize`, `hand_over`, `free` and `advance` always end.
 - Those calls, `bytes` and `memory` don't panic if their arguments are in range, unless the stamps or
   the host's memory run out, or a total or a count overflows 64 bits. **An argument that's out of range
-  does panic,** such as a negative size or budget, or a capacity under 16.
-
-The rules below hold however many headers are broken, so long as none has ever been *forged.* That means
-changed through `memory()` into another that passes every check. It can happen by accident, if you write
-back an old copy of a header, such as one from before a hand-over, or copy one from the same offset of
-another heap with the same id. A forged header isn't reported. It can make a stale `Block` work again,
-and totals wrong.
-
-- **A census counts each block that was live at its start exactly once,** with the owner and size that
-  it had then, unless it lists that block's header as broken. It counts nothing else. A report that
-  lists none has exact totals, and in a heap where no header has ever been broken, none is listed.
-- **A search counts each survivor exactly once,** unless it lists that block's header as broken, and
-  counts nothing else. **It lists just the oldest that it counted, in order,** as many as the limit
-  allows, with the owner and size that each had at the start. A plain census has no survivors.
-- **A listed handle never names another block.** It's the `Block` that the survivor had at the start.
-- The next page of a search skips no survivor and repeats none. That's proved if the search listed no
-  broken header, the live blocks haven't changed, and the only new argument is the last entry's `mark()`
-  as `after`.
-- A resize keeps the block's owner, and as many of its bytes as fit.
-- A hand-over gives the block the owner that was asked for and keeps its size, however full the heap is.
-- A `Block` from this heap is accepted just when it's live and its header isn't broken. Once it's been
-  freed, resized or handed over, it's refused for good.
-- A census's table never grows after it starts, and nor does a search's second one.
+  does panic,** such as a negative size or budget, a capacity under 16 or a limit over 1,000.
 
 A project that imports the package proves part of this again at its first release, which takes about
 two minutes of processor time.
@@ -317,7 +363,7 @@ two minutes of processor time.
   that are listed, or allocate more.
 - The examples here and the demos end their census if a call in the loop fails. Both hunts go on past an
   entry that they can't free, and warn of what was unreadable.
-- Which of `:stale` and `:broken_header` a caller gets, and the failures' messages.
+- A caller gets the right one of `:stale` and `:broken_header`, and each failure has the right message.
 - `start_census`, `start_search`, `cancel_census`, `position` and the calls that read a report don't
   panic if their arguments are in range. Their indexes and sums are proved safe or checked at run time.
 
