@@ -8,8 +8,8 @@ on allocating, and yet reports exactly what was live when it began. The heap mak
 2. No census's cursor is ever left pointing inside a merged block.
 3. Running a census never changes where an allocation lands.
 
-All three are [proved](#whats-proved). If a stray write has broken a block's header, the census reports
-that header in place of the block.
+All three are proved, and [What's proved](#whats-proved) says what the first assumes about stray writes.
+If one has broken a block's header, the census reports that header in place of the block.
 
 Each block has an *owner,* which is a number from 0 to 255 that you choose. It stands for the part of your
 program that answers for the block, such as the radio or the log. A census gives its totals by owner and
