@@ -230,16 +230,16 @@ pub fn Arena.hand_over(edit self, block: Located, owner: Owner) -> Block {
     block.header.size,
     owner,
   )
-  proof other_headers_are_kept(@memory, old @memory, @id, start, start + header_size)
-  prove every at: Offset { at == start or @believed(at) == (old self).believed(at) }
-  prove @believed(start) == @ledger.get(start)
-  prove @keeps_bytes(old self, others) by { outside_is_kept(old self, self, block.extent, others) }
-  prove every at: Offset { (old self).is_forged(at) or not @is_forged(at) }
+  proof others_are_unharmed(old self, self, block.extent, others)
+
+  // The size is the one that the ledger had, so the running total is still right.
   prove if (old self).is_sound() { (old @ledger).get(start) == block.header }
   prove if (old self).is_sound() { is_total_of(@live, @ledger) }
   proof erases_only(old self, self, [])
   handed
 }
+
+// The rest are the steps that those four changes share.
 
 // Puts a new block at the start of a free one.
 inline fn Arena.place(edit self, gap: Extent, size: Size, owner: Owner) -> Block {
@@ -269,13 +269,9 @@ inline fn Arena.place(edit self, gap: Extent, size: Size, owner: Owner) -> Block
     u32(size),
     owner,
   )
-  proof other_headers_are_kept(@memory, halfway, @id, gap.start, gap.start + header_size)
-  proof other_headers_are_kept(@memory, old @memory, @id, gap.start, gap.end)
   @live = @live.plus(Total { blocks: 1, bytes: size })
-  prove @believed(gap.start) == @ledger.get(gap.start)
-  prove every at: Offset { gap.has(at) or @believed(at) == (old self).believed(at) }
-  prove @keeps_bytes(old self, old @ledger) by { outside_is_kept(old self, self, gap, old @ledger) }
-  prove every at: Offset { (old self).is_forged(at) or not @is_forged(at) }
+  proof other_headers_are_kept(@memory, halfway, @id, gap.start, gap.start + header_size)
+  proof others_are_unharmed(old self, self, gap, old @ledger)
   prove if (old self).is_sound() { is_total_of(@live, @ledger) }
   block
 }

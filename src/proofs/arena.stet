@@ -101,12 +101,23 @@ pub proof fn contents_are_no_header(before: Arena, after: Arena, block: Extent) 
   )
 }
 
-// A write inside one block, live or free, changes no byte of any other.
-proof fn outside_is_kept(before: Arena, after: Arena, block: Extent, others: Ledger) {
-  require before.layout.is_block(block)
-  require is_same_outside(after.memory, before.memory, block.start, block.end)
-  require every at, header in others { at != block.start and before.ledger.get(at) == header }
+// Making a block at the start of `place`, which was a block or a gap, changes no byte of the other
+// live blocks, and forges no header.
+proof fn others_are_unharmed(before: Arena, after: Arena, place: Extent, others: Ledger) {
+  require before.layout.is_block(place), after.id == before.id
+  require after.layout.is_same_outside(before.layout, place)
+  require is_same_outside(after.memory, before.memory, place.start, place.end)
+  require not others.has(place.start),
+    every at: Offset {
+      at == place.start or others.get(at) == before.ledger.get(at) == after.ledger.get(at)
+    }
+
+  require after.believed(place.start) == after.ledger.get(place.start)
   claim after.keeps_bytes(before, others)
+  claim every at: Offset { before.is_forged(at) or not after.is_forged(at) }
+  claim every at: Offset { place.has(at) or after.believed(at) == before.believed(at) }
+
+  other_headers_are_kept(after.memory, before.memory, before.id, place.start, place.end)
 }
 
 // No bit is left inside a merged block, since a boundary always has a live block on one side.
