@@ -230,11 +230,13 @@ pub fn Arena.hand_over(edit self, block: Located, owner: Owner) -> Block {
     block.header.size,
     owner,
   )
-  proof others_are_unharmed(old self, self, block.extent, others)
 
-  // The size is the one that the ledger had, so the running total is still right.
+  // The block keeps its size, so the layout and the running total still agree with the ledger.
+  prove @layout.end_of(start) == end_of_block(start, block.header.size)
+  prove every at: Offset { at == start or @ledger.get(at) == (old @ledger).get(at) }
   prove if (old self).is_sound() { (old @ledger).get(start) == block.header }
   prove if (old self).is_sound() { is_total_of(@live, @ledger) }
+  proof others_are_unharmed(old self, self, block.extent, others)
   proof erases_only(old self, self, [])
   handed
 }
