@@ -140,23 +140,22 @@ pub fn Arena.plan_resize(self, block: Located, size: Size) -> ResizePlan fails O
 // Puts a new block at the start of `gap`.
 pub inline fn Arena.allocate(edit self, gap: Extent, size: Size, owner: Owner) -> Block {
   proved require @layout.is_gap(gap), @layout.has_merged_gaps(), span_of(size) <= gap.size()
-  claim @has_counted_erasures(old self)
+  claim @has_counted_erasures(old self) by { erases_only(old self, self, [gap.start]) }
 
   @count_erasure(gap)
-  block = @place(gap, size, owner)
-  proof erases_only(old self, self, [gap.start])
-  block
+  @place(gap, size, owner)
 }
 
 // Frees a block, so that `merged` is one gap.
 pub inline fn Arena.free(edit self, block: Located, merged: Extent) {
   proved require @is_located(block), @layout.is_fully_merged(block.extent, merged)
   proved require @layout.has_merged_gaps()
-  claim @has_counted_erasures(old self)
+  claim @has_counted_erasures(old self) by {
+    erases_only(old self, self, [merged.start, block.extent.end])
+  }
 
   @count_merge_erasures(block.extent, merged)
   @release(block, merged)
-  proof erases_only(old self, self, [merged.start, block.extent.end])
 }
 
 // Frees a block and places it again, as `plan` says, with its owner and its bytes.
@@ -169,7 +168,11 @@ pub fn Arena.resize(edit self, block: Located, plan: ResizePlan, size: Size) -> 
   claim @has_no_new_damage(old self), @keeps_bytes(old self, others)
   claim @keeps_contents(old self, block.extent.start, result.start, min(block.header.size, size))
   claim result.start == plan.gap.start
-  claim @has_counted_erasures(old self), Header.read.calls.size <= 3
+  claim @has_counted_erasures(old self) by {
+    resize_erases_only(old self, self, block.extent, plan)
+  }
+
+  claim Header.read.calls.size <= 3
   claim every at: Offset {
     @is_broken(at)
       == ((old self).is_broken(at) and not plan.vacated.has(at) and not plan.gap.has(at))
@@ -196,14 +199,7 @@ pub fn Arena.resize(edit self, block: Located, plan: ResizePlan, size: Size) -> 
     proof contents_are_no_header(released, self, plan.gap)
   }
 
-  resized = @place(plan.gap, size, block.header.owner)
-  proof if plan.gap == plan.vacated {
-    erases_only(old self, self, [plan.vacated.start, block.extent.end])
-  } else {
-    erases_only(old self, self, [plan.vacated.start, block.extent.end, plan.gap.start])
-  }
-
-  resized
+  @place(plan.gap, size, block.header.owner)
 }
 
 // Rewrites a block's header with a new owner and the next stamp, and leaves the layout alone.
@@ -215,7 +211,8 @@ pub fn Arena.hand_over(edit self, block: Located, owner: Owner) -> Block {
   claim @has_added(old self, others, result, block.header.size, owner)
   claim @has_no_new_damage(old self), @keeps_bytes(old self, others)
   claim every at: Offset { @is_broken(at) == (old self).is_broken(at) }
-  claim @has_counted_erasures(old self), @erased == old @erased, @live == old @live
+  claim @has_counted_erasures(old self) by { erases_only(old self, self, []) }
+  claim @erased == old @erased, @live == old @live
   claim never panics except [take_stamp]
 
   start = block.extent.start
@@ -237,7 +234,6 @@ pub fn Arena.hand_over(edit self, block: Located, owner: Owner) -> Block {
   prove if (old self).is_sound() { (old @ledger).get(start) == block.header }
   prove if (old self).is_sound() { is_total_of(@live, @ledger) }
   proof others_are_unharmed(old self, self, block.extent, others)
-  proof erases_only(old self, self, [])
   handed
 }
 

@@ -142,7 +142,29 @@ proof fn erases_only(before: Arena, after: Arena, places: [Int]) {
   erases_only_below(before, after, places, before.memory.size)
 }
 
-// The same for the offsets below `end`, by induction.
+// A resize's places are on each side of its block, and the gap that it moves to if that's another.
+proof fn resize_erases_only(before: Arena, after: Arena, block: Extent, plan: ResizePlan) {
+  require before.allows(plan, block)
+  require every at: Offset {
+    at == plan.vacated.start
+      or at == block.end
+      or at == plan.gap.start
+      or not after.has_erased(before, at)
+  }
+
+  claim after.erased_below(before, before.memory.size)
+    == Int(after.has_erased(before, plan.vacated.start))
+      + Int(after.has_erased(before, block.end))
+      + Int(plan.gap != plan.vacated and after.has_erased(before, plan.gap.start))
+
+  if plan.gap == plan.vacated {
+    erases_only(before, after, [plan.vacated.start, block.end])
+  } else {
+    erases_only(before, after, [plan.vacated.start, block.end, plan.gap.start])
+  }
+}
+
+// `erases_only` for the offsets below `end`, by induction.
 proof fn erases_only_below(before: Arena, after: Arena, places: [Int], end: Int) {
   require are_distinct(places)
   require every at: Offset { places.has(at) or not after.has_erased(before, at) }
